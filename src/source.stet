@@ -1,0 +1,154 @@
+// Reads what the aligned and the editable notations share: names, notes, blocks and continued
+// lines. It leaves the meaning of a bracket to each notation.
+import unicode
+import ./refusal { Position, Refusal }
+
+const tab_stop = 8
+
+pub table Side | symbol: Str {
+  opening      | "["
+  closing      | "]"
+}
+
+pub type Kind = text(Text) | bracket(Side) | space | line_end
+pub data Token { kind: Kind, at: Position, block: Int }
+
+// A speech as it was typed, with the notes above it. Its last token is always a line's end.
+pub data Draft { actor: Int, line: Int, notes: List<Text>, tokens: List<Token> = [] }
+
+pub data Source {
+  actors: List<Text> = [],
+  drafts: List<Draft> = [],
+  last_notes: List<Text> = [],  // the notes that no speech follows
+}
+
+// The speech on the line above, and how far a line has to be indented to continue it.
+data Above { draft: Int, indent: Int }
+
+type Reader {
+  source: Source = Source {},
+  latest_drafts: Map<Text, Int> = Map(),  // by the key of the actor's name
+  above: Above? = none,
+  block: Int = 0,
+}
+
+pub fn parse(text: Str) -> Source {
+  var reader = Reader {}
+
+  // Files that were joined end to end can have a byte order mark on any line.
+  for index, line in text.lines() { reader.add_line(line.trim_prefix("\u{feff}"), index + 1) }
+
+  reader.source
+}
+
+fn Reader.add_line(edit self, line: Str, number: Int) {
+  if line.is_blank() {
+    @block += 1
+    @above = none
+    return
+  }
+
+  refuse_controls(line, number)
+  indent = advance(0, line[..line.size - line.trim_start().size])
+  at = Position { line: number, column: indent + 1 }
+  if @above is some(above) and indent >= above.indent {
+    @source.drafts[above.draft].tokens.append(tokenize(line.trim(), at, @block))
+  } else if line.trim_start().starts_with("#") {
+    @source.last_notes.push(line.trim())
+    @above = none
+  } else {
+    @add_named_line(line, at)
+  }
+}
+
+fn Reader.add_named_line(edit self, line: Str, at: Position) {
+  (label, words) = split_label(line) else fail Refusal(
+    at,
+    "expected \"NAME:\", a note after #, or words indented past the name above",
+  )
+
+  draft = @draft_for(label.trim(), at)
+  start = Position { ..at, column: advance(0, line[..line.size - words.trim_start().size]) + 1 }
+  @source.drafts[draft].tokens.append(tokenize(words.trim(), start, @block))
+  @above = Above { draft, indent: advance(0, label) + 1 }
+}
+
+// Returns the speech that a label such as "ANA" begins, or that "ANA+" continues.
+fn Reader.draft_for(edit self, label: Str, at: Position) -> Int {
+  name = name_in(label)
+  key = unicode.name_key(name)
+  latest: Int? = @latest_drafts.get(key)
+  if label.ends_with("+") {
+    return latest else fail Refusal(at, "{name} has no earlier speech to continue")
+  }
+
+  actor = if latest is some(draft) { @source.drafts[draft].actor } else { @source.actors.size }
+  if latest is none { @source.actors.push(name) }
+  notes = replace(edit @source.last_notes, [])
+  @latest_drafts[key] = @source.drafts.size
+  @source.drafts.push(Draft { actor, line: at.line, notes })
+  @source.drafts.size - 1
+}
+
+fn name_in(label: Str) -> Text { label.trim().trim_suffix("+").words().list().join(" ") }
+
+// Splits a line at the colon after its name, if it has one.
+fn split_label(line: Str) -> (Str, Str)? {
+  (label, rest) = line.cut(':')
+  words = try rest
+  name = name_in(label)
+  if name.is_empty() or name.ends_with("+") or name.has('[') or name.has(']') { return none }
+
+  is_timecode = label[label.size - 1].is_digit() and words.size > 0 and words[0].is_digit()
+  if is_timecode { none } else { (label, words) }
+}
+
+const blanks = ascii_set(" \t")
+const separators = ascii_set(" \t[]")
+
+fn tokenize(words: Str, start: Position, block: Int) -> List<Token> {
+  var tokens = List<Token>(), rest = words, at = start
+  while not rest.is_empty() {
+    (kind, size) = first_token(rest)
+    tokens.push(Token { kind, at, block })
+    at.column = advance(at.column - 1, rest[..size]) + 1
+    rest = rest[size..]
+  }
+
+  tokens.push(Token { kind: :line_end, at, block })
+  tokens
+}
+
+// Returns the token and its size in bytes.
+fn first_token(words: Str) -> (Kind, Int) {
+  match words[0] {
+    '[' => (:bracket(:opening), 1)
+    ']' => (:bracket(:closing), 1)
+    ' ' | '\t' => (:space, words.skip(0, blanks))
+    else => {
+      size = words.find_in_or_end(separators)
+      (:text(words[..size]), size)
+    }
+  }
+}
+
+// Returns how many columns are filled once `text` is written after the first `filled`.
+fn advance(filled: Int, text: Str) -> Int {
+  var total = filled, rest = text
+  loop {
+    (stretch, after_tab) = rest.cut('\t')
+    total += unicode.display_width(stretch)
+    rest = after_tab else return total
+    total += tab_stop - total % tab_stop
+  }
+}
+
+// These characters move the cursor or turn the text around, so a column would mean nothing.
+fn refuse_controls(line: Str, number: Int) {
+  for (offset, char) in unicode.char_indices(line) {
+    if char != '\t' and char.is_unsafe_to_print() {
+      at = Position { line: number, column: advance(0, line[..offset]) + 1 }
+      fail Refusal(at, "remove the control character U+{Int(char).hex(4).upper_ascii()}")
+    }
+  }
+}

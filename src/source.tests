@@ -1,0 +1,50 @@
+// Shows each speech as its actor and its tokens, with each bracket's column.
+fn outline(text: Str) -> Text {
+  source = parse(text) catch refused { return refused.report("in") }
+  source.drafts
+    .map(draft => "{source.actors[draft.actor]}={draft.tokens.map(shown).join("")}")
+    .join("")
+}
+
+fn shown(token: Token) -> Text {
+  match token.kind {
+    :text(text) => text
+    :bracket(side) => "{side.symbol}{token.at.column}"
+    :space => " "
+    :line_end => "/"
+  }
+}
+
+test "a speech goes on below its name, or after NAME+" {
+  expect outline("ANA: uno\n     dijo: #2\nLUIS: no\n\nANA+: tres")
+    == "ANA=uno/dijo: #2/tres/LUIS=no/"
+}
+
+test "names that are set flush right begin their own speeches" {
+  expect outline("RODRIGO: uno\n    ANA: dos") == "RODRIGO=uno/ANA=dos/"
+}
+
+test "a name is the same whatever its case, spacing or way of typing an accent" {
+  expect parse("TÍA  LOLA: a\nti\u{301}a lola : b\nTIA LOLA: c").actors == ["TÍA LOLA", "TIA LOLA"]
+}
+
+test "columns are counted as they're seen" {
+  expect outline("Ñ: ¿e\u{301}漢 [x]") == "Ñ=¿e\u{301}漢 [9x]11/"
+  expect outline("A:\tx\t[y") == "A=x [17y/"
+  expect outline("\u{feff}A: [x\r\n\u{feff}B: [y\r\n") == "A=[4x/B=[4y/"
+}
+
+test "notes go with the speech below them" {
+  source = parse("# uno [\n\n# dos\nA: x\n# fin")
+  expect source.drafts[0].notes == ["# uno [", "# dos"]
+  expect source.last_notes == ["# fin"]
+}
+
+test "a line that belongs to nobody is refused" {
+  line = each("ESCENA 1", ": x", "+: x", "A++: x", "[a: x", "TC 00:01:02")
+  expect outline("A: x\n{line}").starts_with("in:2:1: expected \"NAME:\"")
+  expect outline("A: x\n\n   y").starts_with("in:3:4: expected \"NAME:\"")
+  expect outline("A: x\nB+: y") == "in:2:1: B has no earlier speech to continue"
+}
+
+expect outline("A: é\u{1b}x") == "in:1:5: remove the control character U+001B"
