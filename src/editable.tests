@@ -1,0 +1,39 @@
+fn rewritten(text: Str) -> Text {
+  write(parse(text)) catch refused { refused.report("in") }
+}
+
+test "a tidy script is written as it was read" {
+  text = each(
+    "",
+    "# fin\n",
+    "# uno\nANA: Yo [a|no fui.|b] ¿Y?\nLUIS: [a|¡Sí!|b]\n\nEVA: Ya.\n\n# fin\n",
+    "A: in[a|cre|b]íble\nB: [a|x|b]\n",
+    "A: [a|[b|x|c]|d]\nB: [a||b] [c||d]\n",
+    "A: o|o [a|x|y|]\nB: [a|z|]\n",
+  )
+
+  expect rewritten(text) == text
+}
+
+test "spaces beside a bracket don't matter, so long as the words stay apart" {
+  words = each("x [a| y |b] z", "x[a| y |b]z", "x   [a|y|b]\tz", "x [a|\n   y|b] z")
+  expect rewritten("A: {words}\nB: [a|w|b]") == "A: x [a|y|b] z\nB: [a|w|b]\n"
+}
+
+test "a point's name is the same in any case" {
+  expect rewritten("A: [Traición|x\nB: [TRAICIÓN|y") == "A: [Traición|x\nB: [Traición|y\n"
+}
+
+test "every name that's used just once is refused" {
+  expect rewritten("A: [culpa|x\nB: [cupla|y") == """
+    in:1:4: no other bracket has the meeting point "culpa"
+    in:2:4: no other bracket has the meeting point "cupla"
+    """
+}
+
+test "a bracket without a name is refused" {
+  words = each("[", "[x", "[|x", "[ a|x", "]", "x]", "x|a ]", "[a|b]", "[a|]")
+  expect rewritten("A: {words}").contains("a bracket names its meeting point")
+}
+
+expect rewritten("A: x\nB:") == "in:2:1: B's speech is empty"

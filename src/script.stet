@@ -1,0 +1,167 @@
+// A script with no page: who says what, and which brackets mark the same moment.
+import ./refusal { Complaint, Position, Refusal }
+import ./source { Draft, Side, Source, Token }
+
+pub data Bracket { side: Side, point: Int, at: Position }
+
+// The smallest thing that's set on a page, and is never broken: a word, or a bracket with the
+// letters that touch it. In "cul[pa", the lead is "cul" and the text is "pa".
+pub data Piece {
+  actor: Int,
+  speech: Int,
+  lead: Text = "",
+  bracket: Bracket? = none,
+  text: Text = "",
+  is_tied: Bool = false,  // it finishes the previous piece's word, as "]pa" does in "[cul]pa"
+}
+
+// Its pieces are those in start..end, and it has at least one.
+pub data Speech { actor: Int, line: Int, notes: List<Text>, start: Int, end: Int }
+
+// A meeting point, and the pieces that hold its brackets. A "]" that meets nobody has a point to
+// itself, with no name, so that it too gets a column of its own.
+pub data Point { name: Text, pieces: List<Int> = [] }
+
+pub data Script {
+  actors: List<Text>,
+  speeches: List<Speech> = [],
+  pieces: List<Piece> = [],
+  points: List<Point> = [],
+  last_notes: List<Text>,
+}
+
+pub fn Point.is_shared(self) -> Bool { @pieces.size > 1 }
+
+pub fn Piece.has_bracket(self, side: Side) -> Bool {
+  @bracket is some(bracket) and bracket.side == side
+}
+
+// Whether it's this bracket and nothing else.
+pub fn Piece.is_bare(self, side: Side) -> Bool {
+  @has_bracket(side) and @lead.is_empty() and @text.is_empty()
+}
+
+// Whether a piece follows the one before it in its speech with no space between them.
+pub fn Script.touches_previous(self, index: Int) -> Bool {
+  piece = @pieces[index]
+  if index == @speeches[piece.speech].start { return false }
+  piece.is_tied or piece.is_bare(:closing) or @pieces[index - 1].is_bare(:opening)
+}
+
+// Writes the pieces in start..end as running text.
+pub fn Script.spell(self, start: Int, end: Int, write: fn(Piece) -> Text) -> Text {
+  var text = ""
+  for index in start..end {
+    if index > start and not @touches_previous(index) { text.push(' ') }
+    text.add(write(@pieces[index]))
+  }
+
+  text
+}
+
+// What a notation makes of a speech's tokens. Marks that have the same key are one meeting point.
+pub type Atom = letters(Text) | space | mark(Mark)
+pub data Mark { side: Side, at: Position, key: Text?, name: Text = "" }
+
+pub fn build(source: Source, interpret: fn([Token]) -> List<Atom> fails Refusal) -> Script {
+  var builder = Builder { script: Script { actors: source.actors, last_notes: source.last_notes } }
+  for draft in source.drafts { builder.add_speech(draft, interpret(draft.tokens)) }
+
+  builder.script
+}
+
+// Refuses each bracket that meets no other, if `objection` has something to say about it.
+pub fn Script.refuse_lone_brackets(self, objection: fn(Point, Side) -> Text?) {
+  var complaints = List<Complaint>()
+  for piece in @pieces {
+    bracket = piece.bracket else continue
+    point = @points[bracket.point]
+    if not point.is_shared() and objection(point, bracket.side) is some(message) {
+      complaints.push(Complaint { at: bracket.at, message })
+    }
+  }
+
+  if not complaints.is_empty() { fail Refusal { complaints } }
+}
+
+type Builder { script: Script, points_by_key: Map<Text, Int> = Map() }
+
+// Padding may add spaces on either side of a bracket. So all that's kept of the spacing between two
+// runs of letters is whether there's any, which decides whether they're one word or two.
+fn Builder.add_speech(edit self, draft: Draft, atoms: [Atom]) {
+  blank = Piece { actor: draft.actor, speech: @script.speeches.size }
+  var pieces = List<Piece>(), brackets = List<Bracket>(), is_in_word = false
+  for atom in atoms {
+    match atom {
+      :space => is_in_word = false
+      :mark(mark) =>
+        brackets.push(Bracket { side: mark.side, point: @point_for(mark), at: mark.at })
+      :letters(text) => {
+        if is_in_word {
+          continue_word(edit pieces, blank, brackets, text)
+        } else {
+          begin_word(edit pieces, blank, brackets, text)
+        }
+
+        brackets.clear()
+        is_in_word = true
+      }
+    }
+  }
+
+  for bracket in brackets { pieces.push(Piece { ..blank, bracket }) }
+
+  @keep_speech(draft, pieces)
+}
+
+fn begin_word(edit pieces: List<Piece>, blank: Piece, brackets: [Bracket], text: Str) {
+  for bracket in brackets { pieces.push(Piece { ..blank, bracket }) }
+
+  if brackets.last()?.side != :opening { pieces.push(blank) }
+  pieces[pieces.size - 1].text = text
+}
+
+fn continue_word(edit pieces: List<Piece>, blank: Piece, brackets: [Bracket], text: Str) {
+  for bracket in brackets {
+    last = pieces.size - 1
+    if pieces[last].bracket is none {
+      pieces[last] = Piece { ..blank, lead: pieces[last].text, bracket }
+    } else {
+      pieces.push(Piece { ..blank, bracket, is_tied: true })
+    }
+  }
+
+  pieces[pieces.size - 1].text.add(text)
+}
+
+fn Builder.point_for(edit self, mark: Mark) -> Int {
+  fresh = @script.points.size
+  point: Int = if mark.key is some(key) { @points_by_key.get_or_insert(key, fresh) } else { fresh }
+  if point == fresh { @script.points.push(Point { name: mark.name }) }
+  point
+}
+
+fn Builder.keep_speech(edit self, draft: Draft, take pieces: List<Piece>) {
+  if pieces.is_empty() {
+    at = Position { line: draft.line, column: 1 }
+    fail Refusal(at, "{@script.actors[draft.actor]}'s speech is empty")
+  }
+
+  start = @script.pieces.size
+  for piece in take pieces {
+    if piece.bracket is some(bracket) {
+      @script.points[bracket.point].pieces.push(@script.pieces.size)
+    }
+
+    @script.pieces.push(piece)
+  }
+
+  end = @script.pieces.size
+  @script.speeches.push(Speech {
+    actor: draft.actor,
+    line: draft.line,
+    notes: draft.notes,
+    start,
+    end,
+  })
+}
