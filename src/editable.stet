@@ -1,7 +1,7 @@
 // The editable notation, in which each bracket carries its meeting point's name: [m1|words|m2]
 import unicode
 import ./refusal { Refusal }
-import ./script { Atom, Mark, Piece, Script, Speech, build }
+import ./script { Atom, Mark, Piece, Script, Speech, build, stray_tie, tie }
 import ./source { Side, Token }
 
 pub fn parse(text: Str) -> Script {
@@ -21,25 +21,30 @@ fn interpret(tokens: [Token]) -> List<Atom> {
     index += 1
     match token.kind {
       :space | :line_end => atoms.push(:space)
-      :text(text) => atoms.push(:letters(text))
+      :text(text) => atoms.push(spoken(token, text))
       :bracket(:opening) => {
         :text(text) = tokens[index].kind else fail unnamed(token)
         (name, some(letters)) = text.cut('|') else fail unnamed(token)
         if name.is_empty() { fail unnamed(token) }
         atoms.push(mark(:opening, token, name))
-        if not letters.is_empty() { atoms.push(:letters(letters)) }
+        if not letters.is_empty() { atoms.push(spoken(token, letters)) }
         index += 1
       }
       :bracket(:closing) => {
         some(:letters(text)) = atoms.pop() else fail unnamed(token)
         (letters, some(name)) = text.cut_last('|') else fail unnamed(token)
-        if not letters.is_empty() { atoms.push(:letters(letters)) }
+        if not letters.is_empty() { atoms.push(spoken(token, letters)) }
         atoms.push(mark(:closing, token, name))
       }
     }
   }
 
   atoms
+}
+
+fn spoken(token: Token, letters: Str) -> Atom {
+  if letters.ends_with(tie) { fail stray_tie(token.at) }
+  :letters(letters)
 }
 
 fn mark(side: Side, token: Token, name: Str) -> Atom {

@@ -37,3 +37,8 @@ test "a bracket without a name is refused" {
 }
 
 expect rewritten("A: x\nB:") == "in:2:1: B's speech is empty"
+
+test "a dot that would be read back as padding is refused" {
+  words = each("x· [a|y", "x·[a|y", "[a|y·", "x·|a]y")
+  expect rewritten("A: {words}\nB: [a|z").contains("a word can't end with ·")
+}

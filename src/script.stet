@@ -2,6 +2,16 @@
 import ./refusal { Complaint, Position, Refusal }
 import ./source { Draft, Side, Source, Token }
 
+// On the page, this pads a word where spaces would split it, as in "[cul···]pa".
+pub const tie = "·"
+
+pub fn stray_tie(at: Position) -> Refusal {
+  Refusal(
+    at,
+    "a word can't end with {tie}, which is only for padding a bracket in an aligned script",
+  )
+}
+
 pub data Bracket { side: Side, point: Int, at: Position }
 
 // The smallest thing that's set on a page, and is never broken: a word, or a bracket with the
