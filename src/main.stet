@@ -3,6 +3,7 @@ import cli
 import io
 import ./aligned
 import ./editable
+import ./order
 
 // Keeps overlapping dialogue lined up through edits and changes of page width.
 type Command =
@@ -18,7 +19,11 @@ fn Command.file(self) -> cli.FileOrDash? {
 
 fn run(command: Command, input: Str) -> Text {
   match command {
-    :unalign(_) => editable.write(aligned.parse(input))
+    :unalign(_) => {
+      script = aligned.parse(input)
+      order.refuse_if_impossible(script)
+      editable.write(script)
+    }
   }
 }
 

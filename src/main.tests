@@ -31,3 +31,17 @@ test "input that can't be read exits with 2" with scenarios {
       == CommandResult { exit_code: 2, stderr: "overlap: save the script as UTF-8 text first\n" }
   })
 }
+
+test "unalign refuses columns that demand an impossible order" with scenarios {
+  with_tool(() => {
+    stderr = """
+      <stdin>:1:4: these meeting points demand an impossible order:
+        A reaches "m1" (line 1, column 4) before "m2" (line 1, column 7)
+        B reaches "m2" (line 2, column 7) before "m1" (line 3, column 4)
+
+      """
+
+    expect run_command("unalign", input: "A: [a [b\nB:    [c\n   [d")
+      == CommandResult { exit_code: 1, stderr }
+  })
+}

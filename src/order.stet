@@ -1,0 +1,97 @@
+// Finds meeting points that demand an impossible order.
+import graph
+import ./refusal { Refusal }
+import ./script { Bracket, Script }
+
+// Two of one actor's pieces that hold brackets, in the order that they're spoken.
+pub data Step { from: Int, to: Int }
+
+pub fn refuse_if_impossible(script: Script) {
+  circle = find_circle(script) else return
+  var message = "these meeting points demand an impossible order:"
+  for step in circle {
+    actor = script.actors[script.pieces[step.from].actor]
+    message.add("\n  {actor} reaches {cite(script, step.from)} before {cite(script, step.to)}")
+  }
+
+  fail Refusal(bracket_of(script, circle[0].from).at, message)
+}
+
+fn cite(script: Script, piece: Int) -> Text {
+  bracket = bracket_of(script, piece)
+  "\"{script.points[bracket.point].name}\" (line {bracket.at.line}, column {bracket.at.column})"
+}
+
+fn bracket_of(script: Script, piece: Int) -> Bracket {
+  script.pieces[piece].bracket else panic("a step joins two brackets")
+}
+
+// Returns steps that each end at the meeting point where the next begins, the last at the first's.
+fn find_circle(script: Script) -> List<Step>? {
+  if repeated_point(script) is some(step) { return [step] }
+
+  steps = steps_between_points(script)
+  points = graph.Graph.from_edges(script.points.size, steps.keys())
+    else panic("a script that fits in memory has under 2^30 brackets")
+  _ = points.reverse_toposort() catch cycle {
+    nodes = cycle.nodes.map(node => Int(node))
+    circle = List.filled_by(nodes.size, index => {
+      steps.get((nodes[index], nodes[(index + 1) % nodes.size])) else panic("each edge is a step")
+    })
+
+    return shortened(script, circle)
+  }
+
+  none
+}
+
+// A name that an actor uses twice is the likeliest slip, and is best reported as just that.
+fn repeated_point(script: Script) -> Step? {
+  for point in script.points {
+    var first_pieces = Map<Int, Int>()
+    for to in point.pieces {
+      from: Int = first_pieces.get_or_insert(script.pieces[to].actor, to)
+      if from != to { return Step { from, to } }
+    }
+  }
+
+  none
+}
+
+// For each two points that some actor reaches one after the other, one such step.
+fn steps_between_points(script: Script) -> Map<(Int, Int), Step> {
+  var steps = Map<(Int, Int), Step>(), latest = Map<Int, Int>()
+  for to, piece in script.pieces {
+    bracket = piece.bracket else continue
+    if latest.get(piece.actor) is some(from) {
+      steps[(bracket_of(script, from).point, bracket.point)] = Step { from, to }
+    }
+
+    latest[piece.actor] = to
+  }
+
+  steps
+}
+
+// Cuts a circle down until no actor has two steps in it, since an actor's own order leads straight
+// from the earlier step to the later. That leaves out the speeches that merely lie along the way.
+fn shortened(script: Script, circle: [Step]) -> List<Step> {
+  var kept = List<Step>()
+  for step in circle {
+    actor = script.pieces[step.from].actor
+    index = kept.find_where(other => script.pieces[other.from].actor == actor) else {
+      kept.push(step)
+      continue
+    }
+
+    if step.from < kept[index].from {
+      kept[index].from = step.from
+      return kept.split_off(index)
+    }
+
+    kept[index].to = step.to
+    kept.truncate(index + 1)
+  }
+
+  kept
+}
