@@ -1,4 +1,5 @@
 // A script with no page: who says what, and which brackets mark the same moment.
+import unicode
 import ./refusal { Complaint, Position, Refusal }
 import ./source { Draft, Side, Source, Token }
 
@@ -49,6 +50,20 @@ pub fn Piece.has_bracket(self, side: Side) -> Bool {
 // Whether it's this bracket and nothing else.
 pub fn Piece.is_bare(self, side: Side) -> Bool {
   @has_bracket(side) and @lead.is_empty() and @text.is_empty()
+}
+
+pub fn Piece.width_after_lead(self) -> Int {
+  unicode.display_width(@text) + if @bracket is none { 0 } else { 1 }
+}
+
+// The pieces at the first point that a speech shares with another, if there is one.
+pub fn Script.first_meeting(self, speech: Int) -> [Int] {
+  for piece in @pieces[@speeches[speech].start..@speeches[speech].end] {
+    bracket = piece.bracket else continue
+    if @points[bracket.point].is_shared() { return @points[bracket.point].pieces }
+  }
+
+  []
 }
 
 // Whether a piece follows the one before it in its speech with no space between them.

@@ -1,0 +1,197 @@
+// Gives each piece a spot on the page. A page is a series of bands, like the systems of a musical
+// score: time runs from left to right in each, and each speech that's under way has a row in it.
+import unicode { display_width }
+import ./order
+import ./script { Script }
+
+// The column is that of the piece's bracket, or else of its first letter. 0 is just past the names.
+pub data Spot { band: Int, column: Int }
+
+// Returns a spot for each piece. `room` is how many columns there are beside the names, and only
+// what doesn't fit in an empty band goes past that.
+pub fn place(script: Script, room: Int) -> List<Spot> {
+  order.refuse_if_impossible(script)
+
+  var setter = Setter {
+    room,
+    spots: List.filled(script.pieces.size, Spot { band: 0, column: 0 }),
+    voices: List.filled(script.actors.size, Voice {}),
+    arrivals: List.filled(script.points.size, 0),
+  }
+
+  setter.set_all(script)
+  setter.spots
+}
+
+// How far an actor has got.
+data Voice {
+  speeches: Deque<Int> = Deque(),  // those that have been called and aren't finished
+  last_piece: Int? = none,
+}
+
+type Setter {
+  room: Int,
+  spots: List<Spot>,
+  voices: List<Voice>,
+  arrivals: List<Int>,  // for each point, how many of its actors have reached it
+  called: Int = 0,      // speeches are called in the script's order, and this many have been
+  band: Int = 0,
+  is_band_empty: Bool = true,
+  bracket_columns: Set<Int> = Set(),  // those that this band's points have taken
+
+  // The pieces that wait for nothing, to try in this band and in the next. One bracket stands for
+  // all those of its point.
+  ready: Deque<Int> = Deque(),
+  held_over: Deque<Int> = Deque(),
+}
+
+fn Setter.set_all(edit self, script: Script) {
+  loop {
+    if @ready.pop_front() is some(index) {
+      @set_or_hold_over(script, index)
+    } else if @is_next_speech_due(script) {
+      @call_next_speech(script)
+    } else if not @held_over.is_empty() {
+      @begin_band()
+      swap(edit @ready, edit @held_over)
+    } else if @called < script.speeches.size {
+      if not @does_next_speech_meet_band(script) { @begin_band() }
+      @call_next_speech(script)
+    } else {
+      return
+    }
+  }
+}
+
+// Whether someone in this band has just reached the point where the next speech first meets them.
+fn Setter.is_next_speech_due(self, script: Script) -> Bool {
+  @called < script.speeches.size
+    and script.first_meeting(@called).any(index => { @last_in_band(script, index) == index - 1 })
+}
+
+fn Setter.does_next_speech_meet_band(self, script: Script) -> Bool {
+  script.first_meeting(@called).any(index => @last_in_band(script, index) is not none)
+}
+
+// The latest piece that this piece's speech has in this band.
+fn Setter.last_in_band(self, script: Script, index: Int) -> Int? {
+  piece = script.pieces[index]
+  last = try @voices[piece.actor].last_piece
+  if @spots[last].band == @band and script.pieces[last].speech == piece.speech {
+    last
+  } else {
+    none
+  }
+}
+
+fn Setter.begin_band(edit self) {
+  if @is_band_empty { return }
+  @band += 1
+  @is_band_empty = true
+  @bracket_columns = Set()
+}
+
+fn Setter.call_next_speech(edit self, script: Script) {
+  speech = script.speeches[@called]
+  @voices[speech.actor].speeches.push_back(@called)
+  @called += 1
+  if @voices[speech.actor].speeches.size == 1 { @reach(script, speech.start) }
+}
+
+// Records that this piece is the next that its actor speaks.
+fn Setter.reach(edit self, script: Script, index: Int) {
+  if script.pieces[index].bracket is some(bracket) {
+    @arrivals[bracket.point] += 1
+    if @arrivals[bracket.point] < script.points[bracket.point].pieces.size { return }
+  }
+
+  @ready.push_back(index)
+}
+
+fn Setter.set_or_hold_over(edit self, script: Script, index: Int) {
+  bracket = script.pieces[index].bracket
+  together: List<Int> = if bracket is some(own) { script.points[own.point].pieces } else { [index] }
+  var column = 0
+  for member in together { column = max(column, @leftmost_column(script, member)) }
+
+  // Two different moments in one column would be read as one.
+  while bracket is not none and @bracket_columns.has(column) { column += 1 }
+
+  if not @is_band_empty and together.any(member => column + room_needed(script, member) > @room) {
+    @held_over.push_back(index)
+    return
+  }
+
+  if bracket is not none { @bracket_columns.add(column) }
+  for member in together {
+    @close_up_first_words(script, member, column)
+    @set(script, member, column)
+  }
+}
+
+fn Setter.leftmost_column(self, script: Script, index: Int) -> Int {
+  piece = script.pieces[index]
+  lead = display_width(piece.lead)
+  last = @voices[piece.actor].last_piece else return lead
+  if @spots[last].band != @band { return lead }
+
+  // Even a word that has no width takes a column, so that what follows it is later.
+  gap = if script.touches_previous(index) { 0 } else { 1 }
+  @spots[last].column + max(script.pieces[last].width_after_lead(), 1) + gap + lead
+}
+
+// This saves a column for a "]" or a tie that follows the piece.
+fn room_needed(script: Script, index: Int) -> Int {
+  is_followed = index + 1 < script.pieces.size and script.touches_previous(index + 1)
+  script.pieces[index].width_after_lead() + if is_followed { 1 } else { 0 }
+}
+
+// Moves a speech's first words up to its first "[", since a gap after them would look like a pause.
+fn Setter.close_up_first_words(edit self, script: Script, index: Int, column: Int) {
+  if not script.pieces[index].has_bracket(:opening) { return }
+
+  start = script.speeches[script.pieces[index].speech].start
+  for word in reverse start..index {
+    if script.pieces[word].bracket is not none or @spots[word].band != @band { return }
+  }
+
+  slack = column - @leftmost_column(script, index)
+  for word in start..index { @spots[word].column += slack }
+}
+
+fn Setter.set(edit self, script: Script, index: Int, column: Int) {
+  piece = script.pieces[index]
+  @spots[index] = Spot { band: @band, column }
+  @is_band_empty = false
+  @voices[piece.actor].last_piece = index
+  if index + 1 < script.speeches[piece.speech].end {
+    @reach(script, index + 1)
+    return
+  }
+
+  _ = @voices[piece.actor].speeches.pop_front()
+  if @voices[piece.actor].speeches.first() is some(next) {
+    @reach(script, script.speeches[next].start)
+  }
+}
+
+// The pieces in start..end, which are all that one speech has in one band.
+pub data Row { speech: Int, start: Int, end: Int }
+
+// Returns each band's rows, in the order of their speeches.
+pub fn bands(script: Script, spots: [Spot]) -> List<List<Row>> {
+  var all = List<List<Row>>()
+  for index, piece in script.pieces {
+    band = spots[index].band
+    while all.size <= band { all.push([]) }
+
+    edit rows = all[band]
+    if rows.last()?.speech == piece.speech {
+      rows[rows.size - 1].end = index + 1
+    } else {
+      rows.push(Row { speech: piece.speech, start: index, end: index + 1 })
+    }
+  }
+
+  all
+}

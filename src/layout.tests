@@ -1,0 +1,53 @@
+import ./editable
+
+// Shows each band's pieces, each with its column.
+fn placed(text: Str, room: Int = 80) -> List<Text> {
+  script = editable.parse(text)
+  spots = place(script, room)
+  bands(script, spots).map(rows => {
+    var shown = List<Text>()
+    for row in rows {
+      for index in row.start..row.end {
+        piece = script.pieces[index]
+        shown.push(
+          "{piece.lead}{piece.bracket?.side.symbol else ""}{piece.text}@{spots[index].column}"
+        )
+      }
+    }
+
+    shown.join(" ")
+  })
+}
+
+test "a point is set where the last of its actors reaches it" {
+  expect placed("A: yo [a|nunca|b]\nB: [a|sí|b] eh") == ["yo@0 [nunca@3 ]@9 [sí@3 ]@9 eh@11"]
+}
+
+test "a point that doesn't fit for one actor moves on for all" {
+  expect placed("A: yo cul[a|pa\nB: [a|mentira", 12) == ["yo@0", "cul[pa@3 [mentira@3"]
+}
+
+test "speeches that don't meet are in bands of their own" {
+  expect placed("A: a\nB: b\nC: [p|c\nD: [p|d") == ["a@0", "b@0", "[c@0 [d@0"]
+}
+
+test "two moments don't share a column by chance" {
+  expect placed("A: [a|x [b|y\nB: [a|x [c|y\nC: [b|z\nD: [c|w") == ["[x@0 [y@3 [x@0 [y@4 [z@3 [w@4"]
+}
+
+test "a speech's first words lead up to its bracket" {
+  expect placed("A: uno dos [a|x\nB: eh [a|y") == ["uno@0 dos@4 [x@8 eh@5 [y@8"]
+}
+
+test "an interruption doesn't wait for a third actor to finish" {
+  expect placed("A: [a|x [b|y\nB: [a|uno dos tres\nC: [b|z", 8)
+    == ["[x@0 [y@3 [uno@0 dos@5 [z@3", "tres@0"]
+}
+
+test "a plain speech between two interruptions keeps its turn" {
+  expect placed("A: [a|x [b|y\nB: [a|b\nC: c\nB: [b|d") == ["[x@0 [b@0", "c@0", "[y@0 [d@0"]
+}
+
+test "what can't fit gets a band to itself" {
+  expect placed("A: a larguísimo b", 3) == ["a@0", "larguísimo@0", "b@0"]
+}
