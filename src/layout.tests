@@ -8,10 +8,7 @@ fn placed(text: Str, room: Int = 80) -> List<Text> {
     var shown = List<Text>()
     for row in rows {
       for index in row.start..row.end {
-        piece = script.pieces[index]
-        shown.push(
-          "{piece.lead}{piece.bracket?.side.symbol else ""}{piece.text}@{spots[index].column}"
-        )
+        shown.push("{script.pieces[index].as_printed()}@{spots[index].column}")
       }
     }
 

@@ -1,19 +1,31 @@
 // The command line. Nothing is printed until the whole script has been accepted.
 import cli
 import io
+import unicode
 import ./aligned
 import ./editable
 import ./order
+import ./page
 
 // Keeps overlapping dialogue lined up through edits and changes of page width.
 type Command =
-  | unalign(file: cli.FileOrDash?)  // turn aligned brackets into named meeting points
+  | unalign(file: cli.FileOrDash?)       // turn aligned brackets into named meeting points
+  | align(file: cli.FileOrDash?, Align)  // rebuild the aligned script from an editable one
+
+const default_width = 72
+
+type Positive = Int where it >= 1
+
+data Align {
+  width: Positive = default_width,  // the page's width in columns
+}
 
 Command is cli.Cli
+Align is cli.Cli { width as "-w --width" }
 
 fn Command.file(self) -> cli.FileOrDash? {
   match self {
-    :unalign(file) => file
+    :unalign(file) | :align(file, _) => file
   }
 }
 
@@ -24,6 +36,19 @@ fn run(command: Command, input: Str) -> Text {
       order.refuse_if_impossible(script)
       editable.write(script)
     }
+    :align(_, options) => {
+      output = page.write(editable.parse(input), options.width)
+      warn_if_too_wide(output, options.width)
+      output
+    }
+  }
+}
+
+fn warn_if_too_wide(output: Str, width: Int) {
+  count = output.lines().count(line => unicode.display_width(line) > width)
+  if count > 0 {
+    lines = count.with_noun("line", "lines")
+    io.print_error("overlap: warning: {lines} couldn't be broken to fit a width of {width}")
   }
 }
 

@@ -45,3 +45,23 @@ test "unalign refuses columns that demand an impossible order" with scenarios {
       == CommandResult { exit_code: 1, stderr }
   })
 }
+
+test "align rebuilds the page, and warns of lines that can't fit" with scenarios {
+  with_tool(() => {
+    expect run_command("align edit") == CommandResult { stdout: on_the_page }
+    expect run_command("align -w 8", input: "A: no, jamás") == CommandResult {
+      stdout: "A:  no,\n    jamás\n",
+      stderr: "overlap: warning: 1 line couldn't be broken to fit a width of 8\n",
+    }
+
+    expect run_command("align edit -w 0").exit_code == 2
+  })
+}
+
+test "align refuses an impossible order" with scenarios {
+  with_tool(() => {
+    result = run_command("align", input: "A: [a|x|b]\nB: [b|y|a]")
+    expect result.exit_code == 1 and result.stdout == ""
+    expect result.stderr.contains("impossible order")
+  })
+}

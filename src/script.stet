@@ -52,6 +52,11 @@ pub fn Piece.is_bare(self, side: Side) -> Bool {
   @has_bracket(side) and @lead.is_empty() and @text.is_empty()
 }
 
+pub fn Piece.as_printed(self) -> Text {
+  bracket = @bracket else return @text
+  "{@lead}{bracket.side.symbol}{@text}"
+}
+
 pub fn Piece.width_after_lead(self) -> Int {
   unicode.display_width(@text) + if @bracket is none { 0 } else { 1 }
 }
