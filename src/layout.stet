@@ -2,24 +2,28 @@
 // score: time runs from left to right in each, and each speech that's under way has a row in it.
 import unicode { display_width }
 import ./order
+import ./rules
 import ./script { Script }
-
-// The column is that of the piece's bracket, or else of its first letter. 0 is just past the names.
-pub data Spot { band: Int, column: Int }
 
 // Returns a spot for each piece. `room` is how many columns there are beside the names, and only
 // what doesn't fit in an empty band goes past that.
-pub fn place(script: Script, room: Int) -> List<Spot> {
+pub fn place(script: Script, room: Int) -> List<rules.Spot> {
+  claim if succeeds { rules.is_faithful(script.pieces, result) }
+  claim if fails {
+    every spots: List<rules.Spot> { not rules.is_faithful(script.pieces, spots) }
+  }
+
   order.refuse_if_impossible(script)
 
   var setter = Setter {
     room,
-    spots: List.filled(script.pieces.size, Spot { band: 0, column: 0 }),
+    spots: List.filled(script.pieces.size, rules.Spot { band: 0, column: 0 }),
     voices: List.filled(script.actors.size, Voice {}),
     arrivals: List.filled(script.points.size, 0),
   }
 
   setter.set_all(script)
+  if not rules.check_layout(script.pieces, setter.spots) { panic("the layout breaks a rule") }
   setter.spots
 }
 
@@ -31,7 +35,7 @@ data Voice {
 
 type Setter {
   room: Int,
-  spots: List<Spot>,
+  spots: List<rules.Spot>,
   voices: List<Voice>,
   arrivals: List<Int>,  // for each point, how many of its actors have reached it
   called: Int = 0,      // speeches are called in the script's order, and this many have been
@@ -161,7 +165,7 @@ fn Setter.close_up_first_words(edit self, script: Script, index: Int, column: In
 
 fn Setter.set(edit self, script: Script, index: Int, column: Int) {
   piece = script.pieces[index]
-  @spots[index] = Spot { band: @band, column }
+  @spots[index] = rules.Spot { band: @band, column }
   @is_band_empty = false
   @voices[piece.actor].last_piece = index
   if index + 1 < script.speeches[piece.speech].end {
@@ -179,7 +183,7 @@ fn Setter.set(edit self, script: Script, index: Int, column: Int) {
 pub data Row { speech: Int, start: Int, end: Int }
 
 // Returns each band's rows, in the order of their speeches.
-pub fn bands(script: Script, spots: [Spot]) -> List<List<Row>> {
+pub fn bands(script: Script, spots: [rules.Spot]) -> List<List<Row>> {
   var all = List<List<Row>>()
   for index, piece in script.pieces {
     band = spots[index].band

@@ -1,20 +1,32 @@
 // Finds meeting points that demand an impossible order.
 import graph
+import ./layout
 import ./refusal { Refusal }
+import ./rules
 import ./script { Bracket, Script }
 
-// Two of one actor's pieces that hold brackets, in the order that they're spoken.
-pub data Step { from: Int, to: Int }
-
 pub fn refuse_if_impossible(script: Script) {
+  claim if fails {
+    every spots: List<rules.Spot> { not rules.is_faithful(script.pieces, spots) }
+  }
+
   circle = find_circle(script) else return
+  if not rules.is_circle(script.pieces, circle) { panic("the steps to blame aren't a circle") }
+  prove every spots: List<rules.Spot> { not rules.is_faithful(script.pieces, spots) } by {
+    rules.circle_has_no_layout(script.pieces, circle, spots)
+  }
+
+  fail explain(script, circle)
+}
+
+fn explain(script: Script, circle: [rules.Step]) -> Refusal {
   var message = "these meeting points demand an impossible order:"
   for step in circle {
     actor = script.actors[script.pieces[step.from].actor]
     message.add("\n  {actor} reaches {cite(script, step.from)} before {cite(script, step.to)}")
   }
 
-  fail Refusal(bracket_of(script, circle[0].from).at, message)
+  Refusal(bracket_of(script, circle[0].from).at, message)
 }
 
 fn cite(script: Script, piece: Int) -> Text {
@@ -27,7 +39,7 @@ fn bracket_of(script: Script, piece: Int) -> Bracket {
 }
 
 // Returns steps that each end at the meeting point where the next begins, the last at the first's.
-fn find_circle(script: Script) -> List<Step>? {
+fn find_circle(script: Script) -> List<rules.Step>? {
   if repeated_point(script) is some(step) { return [step] }
 
   steps = steps_between_points(script)
@@ -46,12 +58,12 @@ fn find_circle(script: Script) -> List<Step>? {
 }
 
 // A name that an actor uses twice is the likeliest slip, and is best reported as just that.
-fn repeated_point(script: Script) -> Step? {
+fn repeated_point(script: Script) -> rules.Step? {
   for point in script.points {
     var first_pieces = Map<Int, Int>()
     for to in point.pieces {
       from: Int = first_pieces.get_or_insert(script.pieces[to].actor, to)
-      if from != to { return Step { from, to } }
+      if from != to { return rules.Step { from, to } }
     }
   }
 
@@ -59,12 +71,12 @@ fn repeated_point(script: Script) -> Step? {
 }
 
 // For each two points that some actor reaches one after the other, one such step.
-fn steps_between_points(script: Script) -> Map<(Int, Int), Step> {
-  var steps = Map<(Int, Int), Step>(), latest = Map<Int, Int>()
+fn steps_between_points(script: Script) -> Map<(Int, Int), rules.Step> {
+  var steps = Map<(Int, Int), rules.Step>(), latest = Map<Int, Int>()
   for to, piece in script.pieces {
     bracket = piece.bracket else continue
     if latest.get(piece.actor) is some(from) {
-      steps[(bracket_of(script, from).point, bracket.point)] = Step { from, to }
+      steps[(bracket_of(script, from).point, bracket.point)] = rules.Step { from, to }
     }
 
     latest[piece.actor] = to
@@ -75,8 +87,8 @@ fn steps_between_points(script: Script) -> Map<(Int, Int), Step> {
 
 // Cuts a circle down until no actor has two steps in it, since an actor's own order leads straight
 // from the earlier step to the later. That leaves out the speeches that merely lie along the way.
-fn shortened(script: Script, circle: [Step]) -> List<Step> {
-  var kept = List<Step>()
+fn shortened(script: Script, circle: [rules.Step]) -> List<rules.Step> {
+  var kept = List<rules.Step>()
   for step in circle {
     actor = script.pieces[step.from].actor
     index = kept.find_where(other => script.pieces[other.from].actor == actor) else {

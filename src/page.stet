@@ -1,7 +1,8 @@
 // Prints a script in the aligned notation.
 import unicode { display_width }
-import ./layout { Row, Spot }
+import ./layout { Row }
 import ./script { Script, tie }
+import ./rules
 
 pub fn write(script: Script, width: Int) -> Text {
   longest_name = script.actors.map(name => display_width(name)).max() else 0
@@ -71,7 +72,7 @@ fn label(script: Script, row: Row) -> Text {
   script.actors[speech.actor] + if row.start == speech.start { ":" } else { "+:" }
 }
 
-fn words(script: Script, spots: [Spot], row: Row) -> Text {
+fn words(script: Script, spots: [rules.Spot], row: Row) -> Text {
   var text = "", filled = 0
   for index in row.start..row.end {
     piece = script.pieces[index]

@@ -1,0 +1,126 @@
+// What a layout has to be, and what shows that a script has none. The searches for each are free to
+// change, because these checks pass every answer before it's used.
+import ./layout
+import ./order
+import ./script { Piece }
+
+// The column is that of the piece's bracket, or else of its first letter. 0 is just past the names.
+pub data Spot { band: Int, column: Int }
+
+// Two of one actor's pieces that hold brackets, in the order that they're spoken.
+pub data Step { from: Int, to: Int }
+
+pub spec fn is_faithful(pieces: [Piece], spots: [Spot]) -> Bool {
+  spots.size == pieces.size and keeps_order(pieces, spots) and lines_up(pieces, spots)
+}
+
+// Each actor's pieces run from left to right, and then down the page.
+spec fn keeps_order(pieces: [Piece], spots: [Spot]) -> Bool {
+  require spots.size == pieces.size
+
+  every j in 0..pieces.size {
+    every i in 0..j {
+      if pieces[i].actor == pieces[j].actor { is_earlier(spots[i], spots[j]) }
+    }
+  }
+}
+
+// Two brackets share a band and a column just when they mark the same moment.
+spec fn lines_up(pieces: [Piece], spots: [Spot]) -> Bool {
+  require spots.size == pieces.size
+
+  every j in 0..pieces.size {
+    every i in 0..pieces.size {
+      if pieces[i].bracket is some(one) and pieces[j].bracket is some(other) {
+        (one.point == other.point) == (spots[i] == spots[j])
+      }
+    }
+  }
+}
+
+spec fn is_earlier(a: Spot, b: Spot) -> Bool {
+  a.band < b.band or (a.band == b.band and a.column < b.column)
+}
+
+pub fn check_layout(pieces: [Piece], spots: [Spot]) -> Bool {
+  claim if result { is_faithful(pieces, spots) }
+
+  spots.size == pieces.size and check_order(pieces, spots) and check_columns(pieces, spots)
+}
+
+fn check_order(pieces: [Piece], spots: [Spot]) -> Bool {
+  require spots.size == pieces.size
+  claim if result { keeps_order(pieces, spots) }
+
+  var latest = Map<Int, Spot>()
+  for index, piece in pieces {
+    invariant every i in 0..index {
+      latest.get(pieces[i].actor) is some(last) and not is_earlier(last, spots[i])
+    }
+
+    invariant keeps_order(pieces[..index], spots[..index])
+
+    spot = spots[index]
+    if latest.get(piece.actor) is some(last)
+        and (last.band, last.column) >= (spot.band, spot.column) {
+      return false
+    }
+
+    latest[piece.actor] = spot
+  }
+
+  true
+}
+
+fn check_columns(pieces: [Piece], spots: [Spot]) -> Bool {
+  require spots.size == pieces.size
+  claim if result { lines_up(pieces, spots) }
+
+  var spot_of = Map<Int, Spot>(), point_at = Map<Spot, Int>()
+  for index, piece in pieces {
+    invariant every i in 0..index {
+      if pieces[i].bracket is some(seen) {
+        spot_of.get(seen.point) == spots[i] and point_at.get(spots[i]) == seen.point
+      }
+    }
+
+    bracket = piece.bracket else continue
+    if spot_of.get(bracket.point) is some(spot) and spot != spots[index] { return false }
+    if point_at.get(spots[index]) is some(point) and point != bracket.point { return false }
+    spot_of[bracket.point] = spots[index]
+    point_at[spots[index]] = bracket.point
+  }
+
+  true
+}
+
+// Whether the steps all go forward in time, and yet end at the moment where they began.
+pub fn is_circle(pieces: [Piece], steps: [Step]) -> Bool {
+  steps.size > 0
+    and steps.all(step => goes_forward(pieces, step))
+    and every i in 1..steps.size { meet(pieces[steps[i - 1].to], pieces[steps[i].from]) }
+    and meet(pieces[steps[steps.size - 1].to], pieces[steps[0].from])
+}
+
+fn goes_forward(pieces: [Piece], step: Step) -> Bool {
+  0 <= step.from < step.to < pieces.size and pieces[step.from].actor == pieces[step.to].actor
+}
+
+fn meet(a: Piece, b: Piece) -> Bool {
+  a.bracket is some(one) and b.bracket is some(other) and one.point == other.point
+}
+
+pub proof fn circle_has_no_layout(pieces: [Piece], steps: [Step], spots: [Spot]) {
+  require is_circle(pieces, steps)
+  claim not is_faithful(pieces, spots)
+
+  if is_faithful(pieces, spots) { steps_lead_later(pieces, steps, spots, steps.size - 1) }
+}
+
+proof fn steps_lead_later(pieces: [Piece], steps: [Step], spots: [Spot], last: Int) {
+  require is_circle(pieces, steps), is_faithful(pieces, spots), 0 <= last < steps.size
+  claim is_earlier(spots[steps[0].from], spots[steps[last].to])
+  decreases last
+
+  if last > 0 { steps_lead_later(pieces, steps, spots, last - 1) }
+}
