@@ -154,7 +154,7 @@ fn room_needed(script: Script, index: Int) -> Int {
 fn Setter.close_up_first_words(edit self, script: Script, index: Int, column: Int) {
   if not script.pieces[index].has_bracket(:opening) { return }
 
-  start = script.speeches[script.pieces[index].speech].start
+  start = script.speech_of(index).start
   for word in reverse start..index {
     if script.pieces[word].bracket is not none or @spots[word].band != @band { return }
   }

@@ -61,6 +61,8 @@ pub fn Piece.width_after_lead(self) -> Int {
   unicode.display_width(@text) + if @bracket is none { 0 } else { 1 }
 }
 
+pub fn Script.speech_of(self, piece: Int) -> read Speech { @speeches[@pieces[piece].speech] }
+
 // The pieces at the first point that a speech shares with another, if there is one.
 pub fn Script.first_meeting(self, speech: Int) -> [Int] {
   for piece in @pieces[@speeches[speech].start..@speeches[speech].end] {
@@ -74,7 +76,7 @@ pub fn Script.first_meeting(self, speech: Int) -> [Int] {
 // Whether a piece follows the one before it in its speech with no space between them.
 pub fn Script.touches_previous(self, index: Int) -> Bool {
   piece = @pieces[index]
-  if index == @speeches[piece.speech].start { return false }
+  if index == @speech_of(index).start { return false }
   piece.is_tied or piece.is_bare(:closing) or @pieces[index - 1].is_bare(:opening)
 }
 

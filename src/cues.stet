@@ -1,0 +1,162 @@
+// Finds each entrance, and the words that an actor listens for before making it. Who speaks when
+// is read from a layout with no right edge, so that the cues don't depend on a page's width.
+import unicode { display_width }
+import ./layout { Row }
+import ./rules { Spot }
+import ./script { Script }
+
+// A speech as far as this piece's end, or only as far as its lead.
+pub data Heard { piece: Int, is_lead_only: Bool = false }
+
+pub type Cue =
+  | beginning
+  | after(Heard)  // the speaker stops there
+  | over(Heard)   // the speaker goes on
+
+pub data Entrance {
+  piece: Int,
+  cue: Cue,
+  together_with: List<Int> = [],  // the actors who come in at the same moment
+}
+
+// Returns each speech's entrances in order. The first is at the speech's first piece.
+pub fn entrances(script: Script) -> List<List<Entrance>> {
+  spots = layout.place(script, Int.max_value())
+  timeline = Timeline { script, spots, bands: layout.bands(script, spots) }
+  var by_speech = List.filled(script.speeches.size, List<Entrance>())
+  for band in timeline.bands {
+    for row in band {
+      if not script.pieces[row.start].is_tied { by_speech[row.speech].push(timeline.entrance(row)) }
+      for piece in row.start + 1..row.end {
+        cue = timeline.cue_within_row(piece) else continue
+        by_speech[row.speech].push(Entrance { piece, cue })
+      }
+    }
+  }
+
+  by_speech
+}
+
+type Timeline { script: read Script, spots: [Spot], bands: List<List<Row>> }
+
+fn Timeline.entrance(self, row: Row) -> Entrance {
+  piece = row.start
+  joining = @partners(piece).filter(partner => @heard_at_bracket(partner) is none)
+  together_with = joining.map(partner => @script.pieces[partner].actor)
+  Entrance { piece, cue: @cue_for_row(row), together_with }
+}
+
+fn Timeline.cue_for_row(self, row: Row) -> Cue {
+  piece = @script.pieces[row.start]
+  if piece.lead.is_empty() and @heard_from(@partners(row.start)) is some(heard) {
+    return :over(heard)
+  }
+
+  // No bracket fixes the moment, so go by the columns: first of the speeches that this one meets.
+  spot = @spots[row.start]
+  start = Spot { ..spot, column: spot.column - display_width(piece.lead) }
+  met = @script.first_meeting(row.speech).map(partner => @script.pieces[partner].speech)
+  nearby =
+    @heard_before(met, start) else @heard_before(@bands[spot.band].map(each => each.speech), start)
+  if nearby is some(heard) { return :over(heard) }
+
+  for band in reverse 0..spot.band {
+    if @last_heard_in(band, piece.actor) is some(heard) { return :after(heard) }
+  }
+
+  :beginning
+}
+
+fn Timeline.cue_within_row(self, index: Int) -> Cue? {
+  piece = @script.pieces[index]
+  if @script.touches_previous(index) { return none }
+
+  if piece.has_bracket(:opening) and piece.lead.is_empty() {
+    // Someone who is speaking anyway takes no cue from an actor who had stopped.
+    partners =
+      @partners(index).filter(each => @follows_closing(index) or not @follows_closing(each))
+    if @heard_from(partners) is some(heard) { return :over(heard) }
+  }
+
+  // An actor who ran out of words before an overlap's end waits for it, and comes in again.
+  if not @follows_closing(index) { return none }
+  own = try @heard_at_bracket(index - 1)
+  other = try @heard_from(@partners(index - 1))
+  if @spots[other.piece].column > @end_column(own.piece) { :after(other) } else { none }
+}
+
+fn Timeline.follows_closing(self, index: Int) -> Bool {
+  index > @script.speech_of(index).start and @script.pieces[index - 1].is_bare(:closing)
+}
+
+// The other pieces at this one's meeting point.
+fn Timeline.partners(self, index: Int) -> List<Int> {
+  bracket = @script.pieces[index].bracket else return []
+  @script.points[bracket.point].pieces.filter(partner => partner != index)
+}
+
+fn Timeline.heard_from(self, brackets: [Int]) -> Heard? {
+  @latest(brackets.filter_map(index => @heard_at_bracket(index)))
+}
+
+fn Timeline.heard_at_bracket(self, index: Int) -> Heard? {
+  if not @script.pieces[index].lead.is_empty() { return Heard { piece: index, is_lead_only: true } }
+  @last_letters(@script.speech_of(index).start, index, @spots[index].band)
+}
+
+// The last word that any of these speeches begins to the left of a spot.
+fn Timeline.heard_before(self, speeches: [Int], limit: Spot) -> Heard? {
+  @latest(speeches.filter_map(index => {
+    speech = @script.speeches[index]
+    count = @spots[speech.start..speech.end].partition_point(spot => {
+      (spot.band, spot.column) < (limit.band, limit.column)
+    })
+
+    @last_letters(speech.start, speech.start + count, limit.band)
+  }))
+}
+
+// The end of the row that finishes last. It's the listener's own only if nobody else spoke.
+fn Timeline.last_heard_in(self, band: Int, listener: Int) -> Heard? {
+  spoken = @bands[band].filter(row => @last_letters(row.start, row.end, band) is not none)
+  last = try spoken.max_by(row => {
+    (@script.speeches[row.speech].actor != listener, @end_column(row.end - 1), row.speech)
+  })
+
+  @last_letters(last.start, last.end, band)
+}
+
+fn Timeline.last_letters(self, start: Int, end: Int, band: Int) -> Heard? {
+  piece = start + try @script.pieces[start..end].find_last_where(each => not each.text.is_empty())
+  if @spots[piece].band == band { Heard { piece } } else { none }
+}
+
+fn Timeline.latest(self, candidates: [Heard]) -> Heard? {
+  candidates.max_by(heard => {
+    if heard.is_lead_only { @spots[heard.piece].column } else { @end_column(heard.piece) }
+  })
+}
+
+fn Timeline.end_column(self, index: Int) -> Int {
+  @spots[index].column + @script.pieces[index].width_after_lead()
+}
+
+// Returns the last `count` words heard, with a hyphen if the cue falls inside the last of them.
+pub fn Heard.words(self, script: Script, count: Int) -> Text {
+  var backward = List<Text>(), word = ""
+  if @is_lead_only or script.pieces.get(@piece + 1)?.is_tied == true { word = "-" }
+  for index in reverse script.speech_of(@piece).start..@piece + 1 {
+    piece = script.pieces[index]
+    is_cut = index == @piece and @is_lead_only
+    word = "{piece.lead}{if is_cut { "" } else { piece.text }}{word}"
+    if piece.is_tied or word.is_empty() { continue }
+    if backward.size == count {
+      backward.push("…")
+      break
+    }
+
+    backward.push(replace(edit word, ""))
+  }
+
+  backward.reversed().join(" ")
+}

@@ -1,0 +1,59 @@
+import ./editable
+
+// Shows one actor's entrances, each as its cue and its first piece.
+fn cues_of(actor: Str, text: Str) -> List<Text> {
+  script = editable.parse(text)
+  all = entrances(script).flat_map(each => each)
+  all.filter(each => script.actors[script.pieces[each.piece].actor] == actor).map(entrance => {
+    cue: Text = match entrance.cue {
+      :beginning => "beginning"
+      :after(heard) => "after {heard.words(script, 2)}"
+      :over(heard) => "over {heard.words(script, 2)}"
+    }
+
+    others = entrance.together_with.map(other => " +{script.actors[other]}").join("")
+    "{cue}{others} > {script.pieces[entrance.piece].as_printed()}"
+  })
+}
+
+test "a plain speech is cued by the end of the one before" {
+  expect cues_of("A", "A: a\nB: uno dos tres\nA: b\nA: c")
+    == ["beginning > a", "after … dos tres > b", "after b > c"]
+}
+
+test "an interruption is cued by the words before the bracket, even half a word" {
+  expect cues_of("B", "A: uno dos [p|tres\nB: [p|x") == ["over uno dos > [x"]
+  expect cues_of("B", "A: tu cul[p|pa\nB: [p|x") == ["over tu cul- > [x"]
+  expect cues_of("C", "A: in[p|cre[q|íble\nB: [p|x\nC: [q|y") == ["over incre- > [y"]
+}
+
+test "the cue comes from whoever finishes last, and not whoever is listed last" {
+  expect cues_of("C", "A: a [p|b|q] el fi[r|nal\nB: [p|ajá|q] [r|y\nC: x")
+    == ["after … el final > x"]
+}
+
+test "an actor's own words aren't the cue if someone else was speaking" {
+  expect cues_of("A", "A: a [p|muy largo\nB: [p|no\nA: x") == ["beginning > a", "after no > x"]
+}
+
+test "each interruption in one speech has a cue, and whoever is interrupted needs none" {
+  text = "A: uno [p|dos|q] tres [r|cuatro\nB: [p|ajá|q] [r|sí"
+  expect cues_of("B", text) == ["over uno > [ajá", "over … dos tres > [sí"]
+  expect cues_of("A", text) == ["beginning > uno"]
+}
+
+test "actors who begin together are told so" {
+  expect cues_of("C", "A: ya\nB: [p|x\nC: [p|y") == ["after ya +B > [y"]
+  expect cues_of("C", "A: ya [p|no\nB: [p|x\nC: [p|y") == ["over ya +B > [y"]
+}
+
+test "words that lead up to a bracket have a cue, and so does the bracket" {
+  expect cues_of("B", "A: uno dos tres [p|x\nB: pues [p|y")
+    == ["over uno dos > pues", "over … dos tres > [y"]
+}
+
+test "an actor who has to wait comes in again" {
+  expect cues_of("B", "A: a [p|uno dos tres|q]\nB: [p|no|q] luego")
+    == ["over a > [no", "after … dos tres > luego"]
+  expect cues_of("A", "A: a [p|b\nC: c\nB: [p|d") == ["beginning > a", "after c +B > [b"]
+}
