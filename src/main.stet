@@ -6,11 +6,16 @@ import ./aligned
 import ./editable
 import ./order
 import ./page
+import ./parts
+import ./refusal { Refusal }
+import ./script { Script }
+import ./source
 
 // Keeps overlapping dialogue lined up through edits and changes of page width.
 type Command =
   | unalign(file: cli.FileOrDash?)       // turn aligned brackets into named meeting points
   | align(file: cli.FileOrDash?, Align)  // rebuild the aligned script from an editable one
+  | parts(file: cli.FileOrDash?, Parts)  // print each actor's part from an editable script
 
 const default_width = 72
 
@@ -20,12 +25,21 @@ data Align {
   width: Positive = default_width,  // the page's width in columns
 }
 
+data Parts {
+  actor: Text?,                     // print only this actor's part
+  cue_words: Positive = 6,          // the most words to quote in a cue
+  width: Positive = default_width,  // the page's width in columns
+}
+
 Command is cli.Cli
 Align is cli.Cli { width as "-w --width" }
+Parts is cli.Cli { actor as "-a --actor NAME", width as "-w --width" }
+
+data UnknownActor { name: Text, cast: List<Text> }
 
 fn Command.file(self) -> cli.FileOrDash? {
   match self {
-    :unalign(file) | :align(file, _) => file
+    :unalign(file) | :align(file, _) | :parts(file, _) => file
   }
 }
 
@@ -41,7 +55,20 @@ fn run(command: Command, input: Str) -> Text {
       warn_if_too_wide(output, options.width)
       output
     }
+    :parts(_, options) => {
+      script = editable.parse(input)
+      style = parts.Style { width: options.width, cue_words: options.cue_words }
+      output = parts.write(script, chosen_actors(script, options.actor), style)
+      warn_if_too_wide(output, options.width)
+      output
+    }
   }
+}
+
+fn chosen_actors(script: Script, choice: Text?) -> List<Int> {
+  name = choice else return List.filled_by(script.actors.size, actor => actor)
+  actor = script.actors.find_where(each => source.actor_key(each) == source.actor_key(name))
+  [actor else fail UnknownActor { name, cast: script.actors }]
 }
 
 fn warn_if_too_wide(output: Str, width: Int) {
@@ -50,6 +77,11 @@ fn warn_if_too_wide(output: Str, width: Int) {
     lines = count.with_noun("line", "lines")
     io.print_error("overlap: warning: {lines} couldn't be broken to fit a width of {width}")
   }
+}
+
+fn complain(exit_code: u8, message: Str) -> u8 {
+  io.print_error(message)
+  exit_code
 }
 
 fn main() -> u8 {
@@ -61,9 +93,13 @@ fn main() -> u8 {
   }
 
   input = bytes.utf8() else return io.report(2, "overlap: save the script as UTF-8 text first")
-  output = run(command, input) catch refused {
-    io.print_error(refused.report(name))
-    return 1
+  output = run(command, input) catch e {
+    return match e {
+      Refusal(refused) => complain(1, refused.report(name))
+      UnknownActor(actor) => {
+        complain(2, "overlap: {actor.name} isn't in the cast ({actor.cast.join(", ")})")
+      }
+    }
   }
 
   io.with_stdout(add => add(output)) catch e {

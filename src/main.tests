@@ -65,3 +65,16 @@ test "align refuses an impossible order" with scenarios {
     expect result.stderr.contains("impossible order")
   })
 }
+
+test "parts prints everyone, or the one actor who's asked for" with scenarios {
+  with_tool(() => {
+    ana = "== ANA ==\n\n> at the start\n    Yo no [fui.]\n"
+    luis = "== LUIS ==\n\n> over ANA: Yo no\n    [¡Claro]\n"
+    expect run_command("parts edit") == CommandResult { stdout: "{ana}\n\n{luis}" }
+    expect run_command("parts edit --actor luis") == CommandResult { stdout: luis }
+    expect run_command("parts edit --cue-words 1").stdout.contains("> over ANA: … no\n")
+    expect run_command("parts edit -a EVA")
+      == CommandResult { exit_code: 2, stderr: "overlap: EVA isn't in the cast (ANA, LUIS)\n" }
+    expect run_command("parts", input: "A: [a|x|b]\nB: [b|y|a]").exit_code == 1
+  })
+}

@@ -3,6 +3,7 @@ import random
 import ./aligned
 import ./editable
 import ./page
+import ./parts
 
 type Item = letters(Text) | space | opening(Int) | closing(Int)
 data Turn { actor: Int, items: List<Item> }
@@ -199,4 +200,72 @@ test "no line is too wide for a page that has room for any bracket" (seed: u16, 
       .lines()
       .all(line => line.char_count() <= width)
   })
+}
+
+test "a part has its actor's words, with a true cue above each speech" (seed: u16) {
+  each_possible_script(seed, turns => {
+    script = editable.parse(typed(turns))
+    for index, name in script.actors {
+      actor = actor_named(name)
+      printed = parts.write(script, [index], parts.Style { width: 1000, cue_words: 3 })
+      spoken = printed.lines().filter(line => line.starts_with(" ")).join(" ")
+      expect without_brackets(spoken) == words_of(turns, actor)
+      expect printed.count("\n\n> ") == turns.count(turn => turn.actor == actor)
+      for line in printed.lines() {
+        if line.starts_with(">") and not line.ends_with("at the start") { check_cue(turns, line) }
+      }
+    }
+  })
+}
+
+fn actor_named(text: Str) -> Int {
+  names.find_where(name => text.ends_with(name)) else panic("the text ends with an actor's name")
+}
+
+fn check_cue(turns: [Turn], line: Str) {
+  (speaker, some(quoted)) = line.cut(':') else panic("a cue names its speaker")
+  words = quoted.trim_prefix(" …").trim_suffix("-").trim()
+  expect 1 <= words.words().count() <= 3
+  expect words_of(turns, actor_named(speaker)).contains(words)
+}
+
+const damage: List<Text> = [
+  "",
+  "[",
+  "]",
+  "|",
+  "·",
+  ":",
+  "+",
+  "#",
+  " ",
+  "\t",
+  "\n",
+  "\u{301}",
+  "\u{200b}",
+]
+
+fn damaged(text: Str, position: u16, insertion: Str) -> Text {
+  var chars = text.char_list().map(char => "{char}")
+  chars[Int(position) % chars.size] = insertion
+  chars.join("")
+}
+
+test "a damaged script is refused, or else survives a round trip" (
+  seed: u32,
+  position: u16,
+  width: Width,
+) {
+  text = typed(random_turns(seed))
+  printed = page.write(editable.parse(text), width) catch _ { return }
+  for insertion in damage {
+    check_round_trip(damaged(text, position, insertion), width)
+    script = aligned.parse(damaged(printed, position, insertion)) catch _ { continue }
+    check_round_trip(editable.write(script), width)
+  }
+}
+
+fn check_round_trip(text: Str, width: Int) {
+  printed = page.write(editable.parse(text), width) catch _ { return }
+  expect speeches_by_actor(editable.write(aligned.parse(printed))) == speeches_by_actor(text)
 }

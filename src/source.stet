@@ -42,17 +42,24 @@ pub fn parse(text: Str) -> Source {
 }
 
 fn Reader.add_line(edit self, line: Str, number: Int) {
-  if line.is_blank() {
+  indent = advance(0, line[..line.size - line.trim_start().size])
+  continued: Int? = if @above is some(above) and indent >= above.indent {
+    above.draft
+  } else {
+    none
+  }
+
+  // An invisible word, such as a zero-width space, can be wrapped onto a line of its own.
+  if line.trim().is_empty() or (line.is_blank() and continued is none) {
     @block += 1
     @above = none
     return
   }
 
   refuse_controls(line, number)
-  indent = advance(0, line[..line.size - line.trim_start().size])
   at = Position { line: number, column: indent + 1 }
-  if @above is some(above) and indent >= above.indent {
-    @source.drafts[above.draft].tokens.append(tokenize(line.trim(), at, @block))
+  if continued is some(draft) {
+    @source.drafts[draft].tokens.append(tokenize(line.trim(), at, @block))
   } else if line.trim_start().starts_with("#") {
     @source.last_notes.push(line.trim())
     @above = none
@@ -76,7 +83,7 @@ fn Reader.add_named_line(edit self, line: Str, at: Position) {
 // Returns the speech that a label such as "ANA" begins, or that "ANA+" continues.
 fn Reader.draft_for(edit self, label: Str, at: Position) -> Int {
   name = name_in(label)
-  key = unicode.name_key(name)
+  key = actor_key(name)
   latest: Int? = @latest_drafts.get(key)
   if label.ends_with("+") {
     return latest else fail Refusal(at, "{name} has no earlier speech to continue")
@@ -89,6 +96,9 @@ fn Reader.draft_for(edit self, label: Str, at: Position) -> Int {
   @source.drafts.push(Draft { actor, line: at.line, notes })
   @source.drafts.size - 1
 }
+
+// Two names are one actor's if they have the same key.
+pub fn actor_key(name: Str) -> Text { unicode.name_key(unicode.words(name).join(" ")) }
 
 fn name_in(label: Str) -> Text { label.trim().trim_suffix("+").words().list().join(" ") }
 

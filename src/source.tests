@@ -48,3 +48,8 @@ test "a line that belongs to nobody is refused" {
 }
 
 expect outline("A: é\u{1b}x") == "in:1:5: remove the control character U+001B"
+
+test "a line of invisible characters is blank, unless it's indented as part of a speech" {
+  expect outline("A: x\n   \u{200b}\n   y") == "A=x/\u{200b}/y/"
+  expect parse("A: x\n\u{a0}\nB: y").drafts[1].tokens[0].block == 1
+}

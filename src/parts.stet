@@ -1,0 +1,60 @@
+// Prints actors' parts: their own words, under the cue for each entrance.
+import unicode
+import unicode/wrapping
+import ./cues { Entrance, Heard }
+import ./script { Script, Speech }
+
+pub data Style { width: Int, cue_words: Int }
+
+pub fn write(script: Script, actors: [Int], style: Style) -> Text {
+  entrances = cues.entrances(script)
+  actors.map(actor => write_part(script, entrances, actor, style)).join("\n\n")
+}
+
+fn write_part(script: Script, entrances: [List<Entrance>], actor: Int, style: Style) -> Text {
+  var text = "== {script.actors[actor]} ==\n", heading = List<Text>()
+  for index, speech in script.speeches {
+    // The nearest notes above a speech, such as a timecode, tell the actor where it is.
+    if not speech.notes.is_empty() { heading = speech.notes }
+    if speech.actor != actor { continue }
+
+    text.push('\n')
+    for note in replace(edit heading, []) { text.add("{note}\n") }
+    text.add(write_speech(script, speech, entrances[index], style))
+  }
+
+  text
+}
+
+fn write_speech(script: Script, speech: Speech, entrances: [Entrance], style: Style) -> Text {
+  var text = ""
+  for index, entrance in entrances {
+    end: Int = entrances.get(index + 1)?.piece else speech.end
+    words = script.spell(entrance.piece, end, piece => piece.as_printed())
+    text.add(wrapped(describe(script, entrance, style.cue_words), "> ", style.width))
+    text.add(wrapped(words, "    ", style.width))
+  }
+
+  text
+}
+
+fn describe(script: Script, entrance: Entrance, cue_words: Int) -> Text {
+  cue: Text = match entrance.cue {
+    :beginning => "at the start"
+    :after(heard) => "after {quote(script, heard, cue_words)}"
+    :over(heard) => "over {quote(script, heard, cue_words)}"
+  }
+
+  others = entrance.together_with.map(actor => script.actors[actor])
+  if others.is_empty() { cue } else { "with {others.join(" and ")}, {cue}" }
+}
+
+fn quote(script: Script, heard: Heard, cue_words: Int) -> Text {
+  "{script.actors[script.pieces[heard.piece].actor]}: {heard.words(script, cue_words)}"
+}
+
+fn wrapped(text: Str, prefix: Str, width: Int) -> Text {
+  lines =
+    wrapping.at_spaces(text, F64(width - prefix.size), word => F64(unicode.display_width(word)))
+  lines.map(line => "{prefix}{line}\n").join("")
+}
