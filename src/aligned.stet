@@ -1,4 +1,6 @@
 // The aligned notation, in which the brackets in one column of one block mark the same moment.
+import ./order
+import ./refusal { Complaint, Refusal }
 import ./script { Atom, Mark, Script, build, stray_tie, tie }
 import ./source { Token }
 
@@ -14,6 +16,15 @@ pub fn parse(text: Str) -> Script {
     if not point.is_shared() { continue }
     named += 1
     point.name = "m{named}"
+  }
+
+  order.refuse_if_impossible(script) catch refused {
+    hint = Complaint {
+      at: refused.complaints[0].at,
+      message: "if brackets share a column by chance, put a blank line between their overlaps",
+    }
+
+    fail Refusal { complaints: refused.complaints + [hint] }
   }
 
   script

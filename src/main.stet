@@ -4,7 +4,6 @@ import io
 import unicode
 import ./aligned
 import ./editable
-import ./order
 import ./page
 import ./parts
 import ./refusal { Refusal }
@@ -45,11 +44,7 @@ fn Command.file(self) -> cli.FileOrDash? {
 
 fn run(command: Command, input: Str) -> Text {
   match command {
-    :unalign(_) => {
-      script = aligned.parse(input)
-      order.refuse_if_impossible(script)
-      editable.write(script)
-    }
+    :unalign(_) => editable.write(aligned.parse(input))
     :align(_, options) => {
       output = page.write(editable.parse(input), options.width)
       warn_if_too_wide(output, options.width)

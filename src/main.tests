@@ -38,6 +38,7 @@ test "unalign refuses columns that demand an impossible order" with scenarios {
       <stdin>:1:4: these meeting points demand an impossible order:
         A reaches "m1" (line 1, column 4) before "m2" (line 1, column 7)
         B reaches "m2" (line 2, column 7) before "m1" (line 3, column 4)
+      <stdin>:1:4: if brackets share a column by chance, put a blank line between their overlaps
 
       """
 
