@@ -13,5 +13,16 @@ SPEC.md shows no script, so both notations in README.md are our own. Try them on
 2. Each actor's words keep their order, and none is lost, added or given to someone else.
 3. Meeting points that demand an impossible order are refused, with the speeches involved named. No possible order is refused.
 4. An aligned script, at any width, reads back with the same words and the same overlaps.
-5. No speech runs past the page's width, unless it holds something that can't be broken to fit.
+5. No line runs past the page's width, unless it holds something that can't be broken to fit.
 6. An actor's part has all of that actor's words, and a cue for every entrance.
+
+## Other rules
+- Names of actors and of points ignore case, but not accents. The first spelling is the one that's printed.
+- Columns are counted as a terminal shows them, from left to right, with a tab stop every 8. Other control characters, and marks that turn the text around, are refused.
+- An empty speech is refused.
+- A run of spaces becomes one, and spaces just inside a bracket move outside it. A no-break space is part of its word.
+- A word is broken across lines only at its second or a later bracket, and the line then ends with `·`. A word, a name or a note that's too wide is printed whole, with a warning on standard error and exit code 0.
+- A speech that meets nobody gets a block to itself. If it's listed in the middle of an overlap, the others wait for it at their next meeting point with a later speech.
+- An entrance is the start of a speech, a `[` at which another actor is already speaking, or going on after a wait for someone else. Where no bracket fixes its moment, the cue is chosen by counting columns.
+- A speech that follows an overlap is cued by whichever other actor finishes last. An actor who speaks twice running is cued by their own words.
+- A part shows only the nearest notes above each of its speeches.
