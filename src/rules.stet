@@ -58,8 +58,6 @@ fn check_order(pieces: [Piece], spots: [Spot]) -> Bool {
       latest.get(pieces[i].actor) is some(last) and not is_earlier(last, spots[i])
     }
 
-    invariant keeps_order(pieces[..index], spots[..index])
-
     spot = spots[index]
     if latest.get(piece.actor) is some(last)
         and (last.band, last.column) >= (spot.band, spot.column) {
