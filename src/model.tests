@@ -1,101 +1,16 @@
-// Random scripts, and a plain account of the rules that uses none of the program's code.
-import random
+// Random scripts, checked against a plain account of the rules that uses none of the program's
+// code.
 import ./aligned
 import ./editable
 import ./page
 import ./parts
-
-type Item = letters(Text) | space | opening(Int) | closing(Int)
-data Turn { actor: Int, items: List<Item> }
-
-const names: List<Text> = ["ANA", "ÑU", "TÍA LOLA", "D"]
-const syllables: List<Text> = ["a", "¿qué", "no,", "x|y", "#1:", "l·l", "nunca"]
-
-// Brackets go anywhere: inside words, beside each other and in any order.
-fn random_turns(seed: u32) -> List<Turn> {
-  var rng = random.new(seed), turns = List<Turn>(), actor = 0
-  for _ in 0..2 + rng.below(6) {
-    var items = List<Item>()
-    for _ in 0..1 + rng.below(10) {
-      items.push(:letters(syllables[rng.below(syllables.size)]))
-      if rng.below(3) == 0 { items.push(:letters("{items.size}")) }
-      items.push(:space)
-    }
-
-    if rng.below(10) > 0 { actor = (actor + 1 + rng.below(3)) % names.size }
-    turns.push(Turn { actor, items })
-  }
-
-  for point in 0..rng.below(8) {
-    var turn = rng.below(turns.size)
-    for _ in 0..if rng.below(4) == 0 { 3 } else { 2 } {
-      at = rng.below(turns[turn].items.size + 1)
-      turns[turn].items.insert(
-        at,
-        if rng.below(2) == 0 { :opening(point) } else { :closing(point) },
-      )
-      turn = (turn + 1 + rng.below(5) / 4) % turns.size
-    }
-  }
-
-  turns
-}
-
-fn typed(turns: [Turn]) -> Text {
-  var text = ""
-  for turn in turns {
-    words = turn.items.map(item => match item {
-      :letters(letters) => letters
-      :space => " "
-      :opening(point) => "[p{point}|"
-      :closing(point) => "|p{point}]"
-    })
-
-    text.add("{names[turn.actor]}: {words.join("")}\n")
-  }
-
-  text
-}
-
-fn items_of(turns: [Turn], actor: Int) -> List<Item> {
-  turns.filter(turn => turn.actor == actor).flat_map(turn => turn.items)
-}
-
-fn points_of(turns: [Turn], actor: Int) -> List<Int> {
-  items_of(turns, actor).filter_map(item => {
-    if item is :opening(point) | :closing(point) { some(point) } else { none }
-  })
-}
-
-fn words_of(turns: [Turn], actor: Int) -> Text {
-  var text = ""
-  for item in items_of(turns, actor) {
-    if item is :letters(letters) { text.add(letters) }
-    if item is :space { text.add(" ") }
-  }
-
-  text.trim()
-}
-
-fn without_brackets(text: Str) -> Text {
-  text.replace("[", "").replace("]", "").words().list().join(" ")
-}
-
-// Rehearses the script. A point passes once everyone who has it is waiting there.
-fn can_be_performed(turns: [Turn]) -> Bool {
-  var ahead = List.filled_by(names.size, actor => points_of(turns, actor))
-  loop {
-    left = ahead.flat_map(points => points)
-    passing: Int = left.first_where(point => {
-      left.count(other => other == point) == ahead.count(points => points.first() == point)
-    }) else return left.is_empty()
-
-    for edit points in ahead { points.retain(point => point != passing) }
-  }
+import ./samples {
+  Turn, Width, can_be_performed, columns, each_possible_script, items_of, names, point_of,
+  points_of, random_turns, typed, without_brackets, words_of,
 }
 
 // What one actor sees on the page. A place is a bracket's block and column.
-data Seen { words: Text = "", places: List<(Int, Int)> = [] }
+data Seen { words: Text = "", sides: Text = "", places: List<(Int, Int)> = [] }
 
 const margin = 11  // "TÍA LOLA+: "
 
@@ -103,6 +18,7 @@ fn seen_by(name: Str, printed: Str) -> Seen {
   var seen = Seen {}, block = 0, is_mine = false
   for line in printed.lines() {
     if line.is_empty() { block += 1 }
+    if line.starts_with("#") { continue }
     is_named = not line.starts_with(" ")
     if is_named {
       is_mine = line.starts_with("{name}:") or line.starts_with("{name}+:")
@@ -110,8 +26,10 @@ fn seen_by(name: Str, printed: Str) -> Seen {
 
     if not is_mine { continue }
 
-    for column, char in line.char_list() {
-      if char is '[' | ']' { seen.places.push((block, column)) }
+    for at, byte in line.bytes {
+      if byte is not '[' | ']' { continue }
+      seen.sides.push_char(Char(byte))
+      seen.places.push((block, columns(line[..at])))
     }
 
     words = if is_named { line.cut(':').1 else panic("it has a name") } else { line }
@@ -131,7 +49,8 @@ fn check_page(turns: [Turn], printed: Str) {
     seen = seen_by(name, printed)
     points = points_of(turns, actor)
     expect without_brackets(seen.words) == words_of(turns, actor)
-    expect seen.places.size == points.size
+    own = items_of(turns, actor).filter(item => point_of(item) is not none)
+    expect seen.sides == own.map(item => if item is :opening(_) { "[" } else { "]" }).join("")
     for index, point in points { brackets.push((point, seen.places[index])) }
   }
 
@@ -140,6 +59,26 @@ fn check_page(turns: [Turn], printed: Str) {
       ((other_point, other_place)) => (point == other_point) == (place == other_place)
     )
   }
+}
+
+// Each note is printed once, in order, and above the line on which its speech begins.
+fn check_notes(turns: [Turn], printed: Str) {
+  lines = printed.lines()
+  expect notes_in(lines) == turns.flat_map(turn => turn.notes)
+
+  var searched = List.filled(names.size, 0), due = 0
+  for turn in turns {
+    from = searched[turn.actor]
+    below = lines[from..].find_where(line => line.starts_with("{names[turn.actor]}:"))
+      else panic("each speech begins with its actor's name")
+    searched[turn.actor] = from + below + 1
+    due += turn.notes.size
+    expect notes_in(lines[..from + below]).size >= due
+  }
+}
+
+fn notes_in(lines: [Str]) -> List<Text> {
+  lines.filter(line => line.starts_with("#")).map(line => "{line}")
 }
 
 // Each actor's speeches in an editable script, with the points' names left out.
@@ -155,15 +94,6 @@ fn speeches_by_actor(text: Str) -> List<(Text, Text)> {
   speeches.sorted_by(speech => speech.0)
 }
 
-fn each_possible_script(first_seed: u16, check: fn(List<Turn>)) {
-  for offset in 0..10 {
-    turns = random_turns(u32(Int(first_seed) * 10 + offset))
-    if can_be_performed(turns) { check(turns) }
-  }
-}
-
-type Width = Int where 1 <= it <= 100
-
 test "a script is refused just when it can't be performed" {
   var possible = 0
   for seed in 0..2000 {
@@ -178,16 +108,18 @@ test "a script is refused just when it can't be performed" {
 }
 
 test "the page has each actor's words, and one column for each moment" (seed: u16, width: Width) {
-  each_possible_script(
-    seed,
-    turns => check_page(turns, page.write(editable.parse(typed(turns)), width)),
-  )
+  each_possible_script(seed, turns => {
+    printed = page.write(editable.parse(typed(turns)), width)
+    check_page(turns, printed)
+    check_notes(turns, printed)
+  })
 }
 
 test "a page reads back, and can be set at another width" (seed: u16, first: Width, second: Width) {
   each_possible_script(seed, turns => {
     read_back = editable.write(aligned.parse(page.write(editable.parse(typed(turns)), first)))
     expect speeches_by_actor(read_back) == speeches_by_actor(typed(turns))
+    expect notes_in(read_back.lines()) == turns.flat_map(turn => turn.notes)
     check_page(turns, page.write(editable.parse(read_back), second))
   })
 }
@@ -198,7 +130,7 @@ test "no line is too wide for a page that has room for any bracket" (seed: u16, 
   each_possible_script(seed, turns => {
     expect page.write(editable.parse(typed(turns)), width)
       .lines()
-      .all(line => line.char_count() <= width)
+      .all(line => columns(line) <= width)
   })
 }
 
@@ -210,7 +142,12 @@ test "a part has its actor's words, with a true cue above each speech" (seed: u1
       printed = parts.write(script, [index], parts.Style { width: 1000, cue_words: 3 })
       spoken = printed.lines().filter(line => line.starts_with(" ")).join(" ")
       expect without_brackets(spoken) == words_of(turns, actor)
-      expect printed.count("\n\n> ") == turns.count(turn => turn.actor == actor)
+      expect printed.count("\n\n") == turns.count(turn => turn.actor == actor)
+      for paragraph in printed.split_text("\n\n")[1..] {
+        expect paragraph.lines().first_where(line => not line.starts_with("#"))?.starts_with("> ")
+          == true
+      }
+
       for line in printed.lines() {
         if line.starts_with(">") and not line.ends_with("at the start") { check_cue(turns, line) }
       }

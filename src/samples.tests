@@ -1,0 +1,148 @@
+// Random scripts, and what the rules say of them. Nothing here uses the program's code, or the
+// library that it measures text with.
+import random
+
+// A bracket holds its point's number. A lone one is a "]" whose point nobody else has.
+pub type Item = letters(Text) | space | opening(Int) | closing(Int) | lone(Int)
+pub data Turn { actor: Int, items: List<Item>, notes: List<Text> = [] }
+
+pub type Width = Int where 1 <= it <= 100
+
+pub const names: List<Text> = ["ANA", "ÑU", "TI\u{301}A LOLA", "D", "山田太郎"]
+
+// None is wider than 5 columns.
+pub const syllables: List<Text> = [
+  "a",
+  "¿qué",
+  "no,",
+  "x|y",
+  "#1:",
+  "l·l",
+  "nunca",
+  "cafe\u{301}",
+  "漢字",
+  "❤\u{fe0f}",
+  "a\u{a0}él",
+  "\u{200b}",
+]
+
+pub const notes: List<Text> = ["# Loop 12", "#00:04:31", "# ANA: [ríe]", "# 漢\tfin·"]
+
+// How many columns a terminal gives a text that's made of the samples above.
+pub fn columns(text: Str) -> Int {
+  var total = 0
+  for char in text.chars {
+    total += match char {
+      '\t' => 8 - total % 8
+      '\u{301}' | '\u{200b}' => 0
+      '\u{4e00}'..='\u{9fff}' => 2
+      else => 1  // That includes U+FE0F, which widens the heart before it.
+    }
+  }
+
+  total
+}
+
+// Brackets go anywhere: inside words, beside each other and in any order.
+pub fn random_turns(seed: u32) -> List<Turn> {
+  var rng = random.new(seed), turns = List<Turn>(), actor = 0
+  for _ in 0..2 + rng.below(6) {
+    var items = List<Item>(), heading = List<Text>()
+    for _ in 0..1 + rng.below(10) {
+      items.push(:letters(syllables[rng.below(syllables.size)]))
+      if rng.below(3) == 0 { items.push(:letters("{items.size}")) }
+      items.push(:space)
+    }
+
+    while rng.below(5) == 0 { heading.push(notes[rng.below(notes.size)]) }
+    if rng.below(10) > 0 { actor = (actor + 1 + rng.below(names.size - 1)) % names.size }
+    turns.push(Turn { actor, items, notes: heading })
+  }
+
+  shared = rng.below(8)
+  for point in 0..shared {
+    var turn = rng.below(turns.size)
+    for _ in 0..if rng.below(4) == 0 { 3 } else { 2 } {
+      at = rng.below(turns[turn].items.size + 1)
+      turns[turn].items.insert(
+        at,
+        if rng.below(2) == 0 { :opening(point) } else { :closing(point) },
+      )
+      turn = (turn + 1 + rng.below(5) / 4) % turns.size
+    }
+  }
+
+  for point in shared..shared + rng.below(3) {
+    edit items = turns[rng.below(turns.size)].items
+    items.insert(rng.below(items.size + 1), :lone(point))
+  }
+
+  turns
+}
+
+pub fn each_possible_script(first_seed: u16, check: fn(List<Turn>)) {
+  for offset in 0..10 {
+    turns = random_turns(u32(Int(first_seed) * 10 + offset))
+    if can_be_performed(turns) { check(turns) }
+  }
+}
+
+// Writes a script in the editable notation.
+pub fn typed(turns: [Turn]) -> Text {
+  var text = ""
+  for turn in turns {
+    for note in turn.notes { text.add("{note}\n") }
+    text.add("{names[turn.actor]}: {turn.items.map(spelled).join("")}\n")
+  }
+
+  text
+}
+
+pub fn spelled(item: Item) -> Text {
+  match item {
+    :letters(letters) => letters
+    :space => " "
+    :opening(point) => "[p{point}|"
+    :closing(point) => "|p{point}]"
+    :lone(_) => "|]"
+  }
+}
+
+pub fn point_of(item: Item) -> Int? {
+  if item is :opening(point) | :closing(point) | :lone(point) { some(point) } else { none }
+}
+
+pub fn items_of(turns: [Turn], actor: Int) -> List<Item> {
+  turns.filter(turn => turn.actor == actor).flat_map(turn => turn.items)
+}
+
+pub fn points_of(turns: [Turn], actor: Int) -> List<Int> {
+  items_of(turns, actor).filter_map(point_of)
+}
+
+pub fn words_of(turns: [Turn], actor: Int) -> Text {
+  var text = ""
+  for item in items_of(turns, actor) {
+    if item is :letters(letters) { text.add(letters) }
+    if item is :space { text.add(" ") }
+  }
+
+  text.trim()
+}
+
+pub fn without_brackets(text: Str) -> Text {
+  text.replace("[", "").replace("]", "").words().list().join(" ")
+}
+
+// Rehearses the script. A point passes once everyone who has it is waiting there.
+pub fn can_be_performed(turns: [Turn]) -> Bool {
+  var ahead = List.filled_by(names.size, actor => points_of(turns, actor))
+  loop {
+    left = ahead.flat_map(points => points)
+    passing: Int = left.first_where(point => {
+      left.count(other => other == point) == ahead.count(points => points.first() == point)
+    }) else return left.is_empty()
+
+    for edit points in ahead { points.retain(point => point != passing) }
+  }
+}
