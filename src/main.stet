@@ -1,7 +1,6 @@
 // The command line. Nothing is printed until the whole script has been accepted.
 import cli
 import io
-import unicode
 import ./aligned
 import ./editable
 import ./page
@@ -67,7 +66,7 @@ fn chosen_actors(script: Script, choice: Text?) -> List<Int> {
 }
 
 fn warn_if_too_wide(output: Str, width: Int) {
-  count = output.lines().count(line => unicode.display_width(line) > width)
+  count = output.lines().count(line => source.width_of(line) > width)
   if count > 0 {
     lines = count.with_noun("line", "lines")
     io.print_error("overlap: warning: {lines} couldn't be broken to fit a width of {width}")

@@ -79,3 +79,14 @@ test "parts prints everyone, or the one actor who's asked for" with scenarios {
     expect run_command("parts", input: "A: [a|x|b]\nB: [b|y|a]").exit_code == 1
   })
 }
+
+test "the warning counts columns, in notes and in parts too" with scenarios {
+  with_tool(() => {
+    warning = "overlap: warning: 1 line couldn't be broken to fit a width of 8\n"
+    expect run_command("align -w 8", input: "A: cafe\u{301}").stderr == ""
+    expect run_command("align -w 8", input: "A: 漢字x").stderr == warning
+    expect run_command("align -w 8", input: "#\tx\nA: a").stderr == warning
+    expect run_command("parts -w 8", input: "A: nada").stderr == ""
+    expect run_command("parts -w 8", input: "A: nunca").stderr == warning
+  })
+}

@@ -142,6 +142,9 @@ fn first_token(words: Str) -> (Kind, Int) {
   }
 }
 
+// How many columns a line fills, with its tabs.
+pub fn width_of(line: Str) -> Int { advance(0, line) }
+
 // Returns how many columns are filled once `text` is written after the first `filled`.
 fn advance(filled: Int, text: Str) -> Int {
   var total = filled, rest = text
