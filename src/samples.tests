@@ -98,7 +98,29 @@ pub fn typed(turns: [Turn]) -> Text {
   text
 }
 
-pub fn spelled(item: Item) -> Text {
+// Where a bracket was typed. Lines and columns count from 1.
+pub data Place { actor: Int, point: Int, line: Int, column: Int }
+
+pub fn places_in(turns: [Turn]) -> List<Place> {
+  var places = List<Place>(), line = 0
+  for turn in turns {
+    line += turn.notes.size + 1
+    var filled = columns("{names[turn.actor]}: ")
+    for item in turn.items {
+      width = columns(spelled(item))
+      if point_of(item) is some(point) {
+        column = filled + if item is :opening(_) { 1 } else { width }
+        places.push(Place { actor: turn.actor, point, line, column })
+      }
+
+      filled += width
+    }
+  }
+
+  places
+}
+
+fn spelled(item: Item) -> Text {
   match item {
     :letters(letters) => letters
     :space => " "
