@@ -43,7 +43,7 @@ fn seen_by(name: Str, printed: Str) -> Seen {
   seen
 }
 
-fn check_page(turns: [Turn], printed: Str) {
+pub fn check_page(turns: [Turn], printed: Str) {
   var brackets = List<(Int, (Int, Int))>()
   for actor, name in names {
     seen = seen_by(name, printed)
@@ -82,7 +82,7 @@ fn notes_in(lines: [Str]) -> List<Text> {
 }
 
 // Each actor's speeches in an editable script, with the points' names left out.
-fn speeches_by_actor(text: Str) -> List<(Text, Text)> {
+pub fn speeches_by_actor(text: Str) -> List<(Text, Text)> {
   script = editable.parse(text)
   speeches = script.speeches.map(speech => {
     (

@@ -34,7 +34,7 @@ pub fn columns(text: Str) -> Int {
   for char in text.chars {
     total += match char {
       '\t' => 8 - total % 8
-      '\u{301}' | '\u{200b}' => 0
+      '\u{301}' | '\u{303}' | '\u{200b}' => 0
       '\u{4e00}'..='\u{9fff}' => 2
       else => 1  // That includes U+FE0F, which widens the heart before it.
     }
@@ -149,7 +149,7 @@ pub fn words_of(turns: [Turn], actor: Int) -> Text {
     if item is :space { text.add(" ") }
   }
 
-  text.trim()
+  text.words().list().join(" ")
 }
 
 pub fn without_brackets(text: Str) -> Text {
