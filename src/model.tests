@@ -180,6 +180,8 @@ const damage: List<Text> = [
   "\n",
   "\u{301}",
   "\u{200b}",
+  "\u{feff}",
+  "\n \u{feff}",
 ]
 
 fn damaged(text: Str, position: u16, insertion: Str) -> Text {

@@ -60,12 +60,23 @@ fn Reader.add_line(edit self, line: Str, number: Int) {
   at = Position { line: number, column: indent + 1 }
   if continued is some(draft) {
     @source.drafts[draft].tokens.append(tokenize(line.trim(), at, @block))
-  } else if line.trim_start().starts_with("#") {
-    @source.last_notes.push(line.trim())
+    return
+  }
+
+  unmarked = without_leading_marks(line)
+  if unmarked.trim_start().starts_with("#") {
+    @source.last_notes.push(unmarked.trim())
     @above = none
   } else {
-    @add_named_line(line, at)
+    @add_named_line(unmarked, at)
   }
+}
+
+// A name that began with a byte order mark would lose it once it was printed at the start of a
+// line.
+fn without_leading_marks(line: Str) -> Text {
+  (indentation, rest) = unicode.split_prefix_where(line, char => char is ' ' | '\t' | '\u{feff}')
+  indentation.replace("\u{feff}", "") + rest
 }
 
 fn Reader.add_named_line(edit self, line: Str, at: Position) {

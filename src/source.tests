@@ -53,3 +53,11 @@ test "a line of invisible characters is blank, unless it's indented as part of a
   expect outline("A: x\n   \u{200b}\n   y") == "A=x/\u{200b}/y/"
   expect parse("A: x\n\u{a0}\nB: y").drafts[1].tokens[0].block == 1
 }
+
+// A name that kept the mark would lose it on the page, and read back as someone else's or as a
+// note.
+test "byte order marks in a line's indentation aren't part of its name or note" {
+  indent = each(" \u{feff}", "\u{feff}\u{feff}\u{feff}")
+  expect outline("ANA: x\n{indent}ANA: y") == "ANA=x/ANA=y/"
+  expect parse("ANA: x\n{indent}# TC: y").last_notes == ["# TC: y"]
+}
