@@ -49,16 +49,16 @@ fn Timeline.entrance(self, row: Row) -> Entrance {
 fn Timeline.cue_for_row(self, row: Row) -> Cue {
   piece = @script.pieces[row.start]
   if piece.lead.is_empty() and @heard_from(@partners(row.start)) is some(heard) {
-    return :over(heard)
+    return @cue(heard, row.start)
   }
 
   // No bracket fixes the moment, so go by the columns: first of the speeches that this one meets.
   spot = @spots[row.start]
-  start = Spot { ..spot, column: spot.column - display_width(piece.lead) }
+  start = Spot { ..spot, column: @start_column(row.start) }
   met = @script.first_meeting(row.speech).map(partner => @script.pieces[partner].speech)
   nearby =
     @heard_before(met, start) else @heard_before(@bands[spot.band].map(each => each.speech), start)
-  if nearby is some(heard) { return :over(heard) }
+  if nearby is some(heard) { return @cue(heard, row.start) }
 
   for band in reverse 0..spot.band {
     if @last_heard_in(band, piece.actor) is some(heard) { return :after(heard) }
@@ -75,14 +75,29 @@ fn Timeline.cue_within_row(self, index: Int) -> Cue? {
     // Someone who is speaking anyway takes no cue from an actor who had stopped.
     partners =
       @partners(index).filter(each => @follows_closing(index) or not @follows_closing(each))
-    if @heard_from(partners) is some(heard) { return :over(heard) }
+    if @heard_from(partners) is some(heard) { return @cue(heard, index) }
   }
 
   // An actor who ran out of words before an overlap's end waits for it, and comes in again.
   if not @follows_closing(index) { return none }
   own = try @heard_at_bracket(index - 1)
   other = try @heard_from(@partners(index - 1))
-  if @spots[other.piece].column > @end_column(own.piece) { :after(other) } else { none }
+  if @spots[other.piece].column > @end_column(own.piece) { @cue(other, index) } else { none }
+}
+
+// Says whether the speaker has finished by the time that the piece `entrance` begins.
+fn Timeline.cue(self, heard: Heard, entrance: Int) -> Cue {
+  is_unfinished = @has_more_to_say(heard) or @end_of(heard) > @start_column(entrance)
+  if is_unfinished { :over(heard) } else { :after(heard) }
+}
+
+// Whether more letters follow in the same row.
+fn Timeline.has_more_to_say(self, heard: Heard) -> Bool {
+  if heard.is_lead_only and not @script.pieces[heard.piece].text.is_empty() { return true }
+
+  rest = @script.pieces[heard.piece + 1..@script.speech_of(heard.piece).end]
+  offset = rest.find_where(piece => piece.has_letters()) else return false
+  @spots[heard.piece + 1 + offset].band == @spots[heard.piece].band
 }
 
 fn Timeline.follows_closing(self, index: Int) -> Bool {
@@ -132,9 +147,15 @@ fn Timeline.last_letters(self, start: Int, end: Int, band: Int) -> Heard? {
 }
 
 fn Timeline.latest(self, candidates: [Heard]) -> Heard? {
-  candidates.max_by(heard => {
-    if heard.is_lead_only { @spots[heard.piece].column } else { @end_column(heard.piece) }
-  })
+  candidates.max_by(heard => @end_of(heard))
+}
+
+fn Timeline.end_of(self, heard: Heard) -> Int {
+  if heard.is_lead_only { @spots[heard.piece].column } else { @end_column(heard.piece) }
+}
+
+fn Timeline.start_column(self, index: Int) -> Int {
+  @spots[index].column - display_width(@script.pieces[index].lead)
 }
 
 fn Timeline.end_column(self, index: Int) -> Int {

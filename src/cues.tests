@@ -57,3 +57,11 @@ test "an actor who has to wait comes in again" {
     == ["over a > [no", "after … dos tres > luego"]
   expect cues_of("A", "A: a [p|b\nC: c\nB: [p|d") == ["beginning > a", "after c +B > [b"]
 }
+
+test "a cue says after just when its speaker has finished" {
+  expect cues_of("B", "A: uno dos|p]\nB: [p|x") == ["after uno dos > [x"]
+  expect cues_of("B", "A: a [p|uno dos tres|q] más\nB: [p|no|q] luego")
+    == ["over a > [no", "over … dos tres > luego"]
+  expect cues_of("B", "A: larguísimo|p]\nB: eh [p|x")
+    == ["over larguísimo > eh", "after larguísimo > [x"]
+}

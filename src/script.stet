@@ -47,10 +47,10 @@ pub fn Piece.has_bracket(self, side: Side) -> Bool {
   @bracket is some(bracket) and bracket.side == side
 }
 
+pub fn Piece.has_letters(self) -> Bool { not @lead.is_empty() or not @text.is_empty() }
+
 // Whether it's this bracket and nothing else.
-pub fn Piece.is_bare(self, side: Side) -> Bool {
-  @has_bracket(side) and @lead.is_empty() and @text.is_empty()
-}
+pub fn Piece.is_bare(self, side: Side) -> Bool { @has_bracket(side) and not @has_letters() }
 
 pub fn Piece.as_printed(self) -> Text {
   bracket = @bracket else return @text
