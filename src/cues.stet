@@ -41,7 +41,12 @@ type Timeline { script: read Script, spots: [Spot], bands: List<List<Row>> }
 
 fn Timeline.entrance(self, row: Row) -> Entrance {
   piece = row.start
-  joining = @partners(piece).filter(partner => @heard_at_bracket(partner) is none)
+
+  // An actor who begins with a lead is already speaking when the others come in at its bracket.
+  joining = @partners(piece).filter(partner => {
+    @script.pieces[piece].lead.is_empty() and @heard_at_bracket(partner) is none
+  })
+
   together_with = joining.map(partner => @script.pieces[partner].actor)
   Entrance { piece, cue: @cue_for_row(row), together_with }
 }

@@ -47,6 +47,10 @@ test "actors who begin together are told so" {
   expect cues_of("C", "A: ya [p|no\nB: [p|x\nC: [p|y") == ["over ya +B > [y"]
 }
 
+test "an actor whose first word is interrupted doesn't begin with the interrupter" {
+  expect cues_of("A", "A: cul[p|pa\nB: [p|x") == ["beginning > cul[pa"]
+}
+
 test "words that lead up to a bracket have a cue, and so does the bracket" {
   expect cues_of("B", "A: uno dos tres [p|x\nB: pues [p|y")
     == ["over uno dos > pues", "over … dos tres > [y"]
