@@ -147,8 +147,9 @@ fn Timeline.last_heard_in(self, band: Int, listener: Int) -> Heard? {
 }
 
 fn Timeline.last_letters(self, start: Int, end: Int, band: Int) -> Heard? {
-  piece = start + try @script.pieces[start..end].find_last_where(each => not each.text.is_empty())
-  if @spots[piece].band == band { Heard { piece } } else { none }
+  piece = start + try @script.pieces[start..end].find_last_where(each => each.has_letters())
+  if @spots[piece].band != band { return none }
+  Heard { piece, is_lead_only: @script.pieces[piece].text.is_empty() }
 }
 
 fn Timeline.latest(self, candidates: [Heard]) -> Heard? {

@@ -25,6 +25,7 @@ test "an interruption is cued by the words before the bracket, even half a word"
   expect cues_of("B", "A: uno dos [p|tres\nB: [p|x") == ["over uno dos > [x"]
   expect cues_of("B", "A: tu cul[p|pa\nB: [p|x") == ["over tu cul- > [x"]
   expect cues_of("C", "A: in[p|cre[q|íble\nB: [p|x\nC: [q|y") == ["over incre- > [y"]
+  expect cues_of("C", "A: tu cul[p|[q|pa\nB: [p|x\nC: [q|y") == ["over tu cul- > [y"]
 }
 
 test "the cue comes from whoever finishes last, and not whoever is listed last" {
