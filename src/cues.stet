@@ -26,7 +26,7 @@ pub fn entrances(script: Script) -> List<List<Entrance>> {
   var by_speech = List.filled(script.speeches.size, List<Entrance>())
   for band in timeline.bands {
     for row in band {
-      if not script.pieces[row.start].is_tied { by_speech[row.speech].push(timeline.entrance(row)) }
+      by_speech[row.speech].push(timeline.entrance(row))
       for piece in row.start + 1..row.end {
         cue = timeline.cue_within_row(piece) else continue
         by_speech[row.speech].push(Entrance { piece, cue })

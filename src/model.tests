@@ -141,7 +141,7 @@ test "a part has its actor's words, with a true cue above each speech" (seed: u1
       actor = actor_named(name)
       printed = parts.write(script, [index], parts.Style { width: 1000, cue_words: 3 })
       spoken = printed.lines().filter(line => line.starts_with(" ")).join(" ")
-      expect without_brackets(spoken) == words_of(turns, actor)
+      expect without_brackets(spoken.replace("·     ", "")) == words_of(turns, actor)
       expect printed.count("\n\n") == turns.count(turn => turn.actor == actor)
       for paragraph in printed.split_text("\n\n")[1..] {
         expect paragraph.lines().first_where(line => not line.starts_with("#"))?.starts_with("> ")

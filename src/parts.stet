@@ -2,7 +2,7 @@
 import unicode
 import unicode/wrapping
 import ./cues { Entrance, Heard }
-import ./script { Script, Speech }
+import ./script { Script, Speech, tie }
 
 pub data Style { width: Int, cue_words: Int }
 
@@ -30,7 +30,8 @@ fn write_speech(script: Script, speech: Speech, entrances: [Entrance], style: St
   var text = ""
   for index, entrance in entrances {
     end: Int = entrances.get(index + 1)?.piece else speech.end
-    words = script.spell(entrance.piece, end, piece => piece.as_printed())
+    var words = script.spell(entrance.piece, end, piece => piece.as_printed())
+    if script.pieces.get(end)?.is_tied == true { words.add(tie) }
     text.add(wrapped(describe(script, entrance, style.cue_words), "> ", style.width))
     text.add(wrapped(words, "    ", style.width))
   }

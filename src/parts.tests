@@ -37,3 +37,9 @@ test "a part has the nearest heading, each cue and the actor's words" {
 
     """
 }
+
+test "an actor who has to wait in the middle of a word has a cue to finish it" {
+  script = editable.parse("A: in[p|cre[q|íble\nB: [p|x\nC: calma\nB: [q|y")
+  expect write(script, [0], Style { width: 72, cue_words: 2 })
+    == "== A ==\n\n> at the start\n    in[cre·\n> with B, after C: calma\n    [íble\n"
+}
