@@ -28,7 +28,7 @@ pub fn entrances(script: Script) -> List<List<Entrance>> {
     for row in band {
       by_speech[row.speech].push(timeline.entrance(row))
       for piece in row.start + 1..row.end {
-        cue = timeline.cue_within_row(piece) else continue
+        cue = timeline.cue_within_row(row, piece) else continue
         by_speech[row.speech].push(Entrance { piece, cue })
       }
     }
@@ -72,22 +72,31 @@ fn Timeline.cue_for_row(self, row: Row) -> Cue {
   :beginning
 }
 
-fn Timeline.cue_within_row(self, index: Int) -> Cue? {
+fn Timeline.cue_within_row(self, row: Row, index: Int) -> Cue? {
   piece = @script.pieces[index]
-  if @script.touches_previous(index) { return none }
+  if piece.is_tied or piece.is_bare(:closing) { return none }
 
   if piece.has_bracket(:opening) and piece.lead.is_empty() {
     // Someone who is speaking anyway takes no cue from an actor who had stopped.
-    partners =
-      @partners(index).filter(each => @follows_closing(index) or not @follows_closing(each))
+    partners = @partners(index).filter(each => @has_stopped(index) or not @has_stopped(each))
     if @heard_from(partners) is some(heard) { return @cue(heard, index) }
   }
 
-  // An actor who ran out of words before an overlap's end waits for it, and comes in again.
-  if not @follows_closing(index) { return none }
-  own = try @heard_at_bracket(index - 1)
-  other = try @heard_from(@partners(index - 1))
-  if @spots[other.piece].column > @end_column(own.piece) { @cue(other, index) } else { none }
+  @cue_after_wait(row, index)
+}
+
+// An actor who ran out of words before an overlap's end waits for it, and comes in again. Several
+// overlaps may end in a row, and the wait can be for any of them.
+fn Timeline.cue_after_wait(self, row: Row, index: Int) -> Cue? {
+  var awaited = List<Int>()
+  for stop in reverse row.start..index {
+    if not @script.pieces[stop].is_bare(:closing) { break }
+    awaited.append(@partners(stop))
+  }
+
+  other = try @heard_from(awaited)
+  own = @last_letters(row.start, index, @spots[index].band)?.piece else row.start
+  if @spots[other.piece].column > @end_column(own) { @cue(other, index) } else { none }
 }
 
 // Says whether the speaker has finished by the time that the piece `entrance` begins.
@@ -105,8 +114,11 @@ fn Timeline.has_more_to_say(self, heard: Heard) -> Bool {
   @spots[heard.piece + 1 + offset].band == @spots[heard.piece].band
 }
 
-fn Timeline.follows_closing(self, index: Int) -> Bool {
-  index > @script.speech_of(index).start and @script.pieces[index - 1].is_bare(:closing)
+// Whether an actor has said nothing between a "]" and this piece's bracket.
+fn Timeline.has_stopped(self, index: Int) -> Bool {
+  piece = @script.pieces[index]
+  if index == @script.speech_of(index).start or piece.is_tied { return false }
+  piece.lead.is_empty() and @script.pieces[index - 1].is_bare(:closing)
 }
 
 // The other pieces at this one's meeting point.

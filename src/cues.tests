@@ -70,3 +70,17 @@ test "a cue says after just when its speaker has finished" {
   expect cues_of("B", "A: larguísimo|p]\nB: eh [p|x")
     == ["over larguísimo > eh", "after larguísimo > [x"]
 }
+
+test "brackets side by side hide no entrance" {
+  expect cues_of("A", "A: [p|[q|x\nB: uno [p|dos tres [q|y")
+    == ["over uno > [", "over … dos tres > [x"]
+  expect cues_of("A", "A: [o|no|p]|q] luego\nB: [o|uno dos tres|p]\nC: [o|x|q]")
+    == ["beginning +B +C > [no", "after … dos tres > luego"]
+  expect cues_of("A", "A: [o||p] luego\nB: [o|uno dos|p]")
+    == ["beginning +B > [", "after uno dos > luego"]
+}
+
+test "an actor who has begun another word is no longer taken to have stopped" {
+  expect cues_of("A", "A: [o|uno [p|x\nB: [o|sí|] cul[p|pa")
+    == ["beginning +B > [uno", "over sí cul- > [x"]
+}
