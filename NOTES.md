@@ -21,8 +21,9 @@ SPEC.md shows no script, so both notations in README.md are our own. Try them on
 - Columns are counted as a terminal shows them, from left to right, with a tab stop every 8. Other control characters, and marks that turn the text around, are refused.
 - An empty speech is refused.
 - A run of spaces becomes one, and spaces just inside a bracket move outside it. A no-break space is part of its word.
-- A word is broken across lines only at its second or a later bracket, and the line then ends with `·`. A word, a name or a note that's too wide is printed whole, with a warning on standard error and exit code 0.
+- A word is broken across lines only at its second or a later bracket, and the line then ends with `·`. A part breaks one only for a cue. A word, a name or a note that's too wide is printed whole, with a warning on standard error and exit code 0.
 - A speech that meets nobody gets a block to itself. If it's listed in the middle of an overlap, the others wait for it at their next meeting point with a later speech.
-- An entrance is the start of a speech, a `[` at which another actor is already speaking, or going on after a wait for someone else. Where no bracket fixes its moment, the cue is chosen by counting columns.
+- An entrance is the start of a speech, a `[` at which another actor is already speaking, or going on after a wait for someone else. An actor who is interrupted makes no entrance there: that's so at a bracket inside their word, and at one where the others had all stopped at a `]` and they hadn't.
+- At a bracket, the cue is the words that lead up to it, from whoever spoke last. Where no bracket fixes the moment, the cue is chosen by counting columns, and so is whether an actor had to wait at a `]`.
 - A speech that follows an overlap is cued by whichever other actor finishes last. An actor who speaks twice running is cued by their own words.
 - A part shows only the nearest notes above each of its speeches.

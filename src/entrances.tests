@@ -1,0 +1,241 @@
+// Works out a random script's entrances and cues from its page, by the rules in NOTES.md, and
+// compares them with the parts. The page is so wide that no line is broken for lack of room.
+import ./editable
+import ./page
+import ./parts
+import ./samples { columns, each_possible_script, names, typed }
+
+// A bracket or a run of letters.
+data Token {
+  text: Text,
+  column: Int,
+  is_spaced: Bool,  // a space comes before it
+  actor: Int = 0,
+  speech: Int = 0,
+  row: Int = 0,
+  band: Int = 0,  // the rows that are heard together
+  word: Int = 0,  // tokens of one speech have the same number if no space parts them
+}
+
+fn Token.is_letters(self) -> Bool { @text != "[" and @text != "]" }
+
+fn Token.end(self) -> Int { @column + columns(@text) }
+
+fn tokens_in(line: Str, from: Int) -> List<Token> {
+  var tokens = List<Token>(), at = from, is_spaced = false
+  while at < line.size {
+    size = max(line[at..].find_in_or_end(ascii_set(" []")), 1)
+    var text = line[at..at + size]
+    while text.ends_with("·") { text = text.trim_suffix("·") }
+    if text != " " and text != "" {
+      tokens.push(Token { text, column: columns(line[..at]), is_spaced })
+    }
+
+    is_spaced = text == " "
+    at += size
+  }
+
+  tokens
+}
+
+type Sheet { tokens: List<Token> }
+
+fn Sheet.new(printed: Str) -> Sheet {
+  var tokens = List<Token>(), band = 0, actor = 0
+  var speeches = List.filled(names.size, 0), words = List.filled(names.size, 0)
+  var is_mid_word = List.filled(names.size, false)
+  for row, line in printed.lines() {
+    // A row with no name follows its speech's last one in time, as a new block does.
+    if line.is_empty() or line.starts_with(" ") { band += 1 }
+    if line.is_empty() or line.starts_with("#") { continue }
+
+    label = if line.starts_with(" ") { "" } else { line[..line.find_or_end(':') + 1] }
+    if names.find_where(name => label.starts_with(name)) is some(named) { actor = named }
+    if label == "{names[actor]}:" { speeches[actor] = row }
+    for index, token in tokens_in(line, label.size) {
+      if if index == 0 { not is_mid_word[actor] } else { token.is_spaced } { words[actor] += 1 }
+      tokens.push(Token { ..token, actor, speech: speeches[actor], row, band, word: words[actor] })
+    }
+
+    is_mid_word[actor] = line.ends_with("·")
+  }
+
+  Sheet { tokens }
+}
+
+fn Sheet.select(self, is_wanted: fn(Int, Token) -> Bool) -> List<Int> {
+  List.filled_by(@tokens.size, at => at).filter(at => is_wanted(at, @tokens[at]))
+}
+
+fn Sheet.row_of(self, at: Int) -> List<Int> { @select((_, each) => each.row == @tokens[at].row) }
+
+fn Sheet.letters(self, among: [Int]) -> List<Int> { among.filter(at => @tokens[at].is_letters()) }
+
+fn Sheet.begins_row(self, at: Int) -> Bool { @row_of(at)[0] == at }
+
+// The runs of letters in the same word.
+fn Sheet.word_of(self, at: Int) -> List<Int> {
+  own = @tokens[at]
+  @letters(@select((_, each) => each.speech == own.speech and each.word == own.word))
+}
+
+fn Sheet.is_inside_word(self, at: Int) -> Bool {
+  @word_of(at).any(each => each < at) and @word_of(at).any(each => each > at)
+}
+
+// Whether it comes straight after a "]" that ends a word.
+fn Sheet.follows_stop(self, at: Int) -> Bool {
+  not @begins_row(at) and @tokens[at - 1].text == "]" and not @is_inside_word(at - 1)
+}
+
+// The other brackets at the same moment.
+fn Sheet.partners(self, at: Int) -> List<Int> {
+  own = @tokens[at]
+  if own.is_letters() { return [] }
+  @select((other, each) => {
+    other != at and not each.is_letters() and each.band == own.band and each.column == own.column
+  })
+}
+
+fn Sheet.letters_before(self, at: Int) -> Int? {
+  @letters(@row_of(at)).last_where(each => each < at)
+}
+
+// Of the letters that lead up to these brackets, those that end last.
+fn Sheet.last_heard_at(self, brackets: [Int]) -> List<Int> {
+  heard = brackets.filter_map(at => @letters_before(at))
+  heard.filter(at => heard.all(other => @tokens[other].end() <= @tokens[at].end()))
+}
+
+// Whether a token has to have a cue, and the cues that it may have. Where NOTES.md only says that
+// columns are counted, a word that straddles the column may be taken either way.
+data Verdict { is_needed: Bool, fair: List<Text> }
+
+fn Sheet.verdict(self, at: Int) -> Verdict {
+  if @begins_row(at) { return Verdict { is_needed: true, fair: @cues_for_row(at) } }
+
+  if @tokens[at].text == "[" and not @is_inside_word(at) {
+    speaking = @partners(at).filter(each => @follows_stop(at) or not @follows_stop(each))
+    fair = @cues(@last_heard_at(speaking), at)
+    if not fair.is_empty() { return Verdict { is_needed: true, fair } }
+  }
+
+  if @tokens[at].text == "]" or not @follows_stop(at) {
+    return Verdict { is_needed: false, fair: [] }
+  }
+
+  // The actor has stopped at one "]" or several, and may have had to wait there.
+  var stops = List<Int>(), next = at
+  while @follows_stop(next) {
+    next -= 1
+    stops.push(next)
+  }
+
+  silent_from = @tokens[@letters_before(at) else @row_of(at)[0]].end()
+  heard = @last_heard_at(stops.flat_map(stop => @partners(stop)))
+  Verdict {
+    is_needed: not heard.is_empty() and heard.all(each => @tokens[each].column > silent_from + 1),
+    fair: @cues(heard.filter(each => @tokens[each].end() > silent_from), at),
+  }
+}
+
+fn Sheet.cues_for_row(self, at: Int) -> List<Text> {
+  joining = @partners(at).filter(each => @letters_before(each) is none)
+  company = joining.map(each => names[@tokens[each].actor]).join(" and ")
+  fixed = @cues(@last_heard_at(@partners(at)), at)
+  cues = if fixed.is_empty() { @cues_by_column(at) } else { fixed }
+  cues.map(cue => if joining.is_empty() { cue } else { "with {company}, {cue}" })
+}
+
+// The latest words to the left, first in the speeches that this one meets and then in any.
+fn Sheet.cues_by_column(self, at: Int) -> List<Text> {
+  own = @tokens[at]
+  meeting = @select((other, each) => each.speech == own.speech and not @partners(other).is_empty())
+  met = meeting.first_items(1).flat_map(each => @partners(each)).map(each => @tokens[each].speech)
+  band = @letters(@select((_, each) => each.band == own.band and each.row != own.row))
+  var fair = List<Text>()
+  for pool in [band.filter(each => met.has(@tokens[each].speech)), band] {
+    ended = pool.map(each => @tokens[each].end()).filter(end => end < own.column).max()
+    latest =
+      pool.filter(each => @has_begun(each, own.column) and @tokens[each].end() >= (ended else 0))
+    fair.append(@cues(latest, at))
+    if ended is not none { return fair }
+  }
+
+  fair + [@cue_from_earlier_band(at)]
+}
+
+fn Sheet.has_begun(self, at: Int, column: Int) -> Bool {
+  is_bracketed = not @begins_row(at) and not @tokens[at].is_spaced
+  @tokens[if is_bracketed { at - 1 } else { at }].column < column
+}
+
+// Whichever other actor finishes last, or failing that the same one.
+fn Sheet.cue_from_earlier_band(self, at: Int) -> Text {
+  own = @tokens[at]
+  last = @letters(@select((_, each) => each.band < own.band)).max_by(each => {
+    heard = @tokens[each]
+    row_end = @row_of(each).map(other => @tokens[other].end()).max() else 0
+    (heard.band, heard.actor != own.actor, row_end, each)
+  }) else return "at the start"
+
+  "after {@quote(last)}"
+}
+
+// A cue says "over" if the speaker hasn't finished by the time of the entrance.
+fn Sheet.cues(self, heard: [Int], entrance: Int) -> List<Text> {
+  heard.map(at => {
+    goes_on = @letters(@row_of(at)).last() != at or @tokens[at].end() > @tokens[entrance].column
+    "{if goes_on { "over" } else { "after" }} {@quote(at)}"
+  })
+}
+
+const cue_words = 3
+
+fn Sheet.quote(self, last: Int) -> Text {
+  own = @tokens[last]
+  said = @letters(@select((at, each) => each.speech == own.speech and at <= last))
+  words =
+    said.chunks_by(at => @tokens[at].word).map(runs => runs.map(at => @tokens[at].text).join(""))
+  dots = if words.size > cue_words { "… " } else { "" }
+  hyphen = if @word_of(last).last() == last { "" } else { "-" }
+  "{names[own.actor]}: {dots}{words.last_items(cue_words).join(" ")}{hyphen}"
+}
+
+// Each token of a part, with the cue that's just above it.
+fn cued_tokens(part: Str) -> List<(Text, Text?)> {
+  var tokens = List<(Text, Text?)>(), cue: Text? = none
+  for line in part.lines() {
+    if line.strip_prefix("> ") is some(text) {
+      expect cue is none
+      cue = text
+    } else if line.starts_with(" ") {
+      for token in tokens_in(line, 0) { tokens.push((token.text, cue.take())) }
+    }
+  }
+
+  expect cue is none
+  tokens
+}
+
+fn check_cues(text: Str) {
+  script = editable.parse(text)
+  sheet = Sheet(page.write(script, 1000))
+  for index, name in script.actors {
+    printed = cued_tokens(parts.write(script, [index], parts.Style { width: 1000, cue_words }))
+    spoken = sheet.select((_, each) => names[each.actor] == name)
+    expect printed.map(each => each.0) == spoken.map(at => sheet.tokens[at].text)
+    for position, at in spoken {
+      verdict = sheet.verdict(at)
+      cue = printed[position].1
+      is_right = if cue is some(given) { verdict.fair.has(given) } else { not verdict.is_needed }
+      if not is_right {
+        panic("{name}'s token {position} has the cue {cue else "none"}, not {verdict.fair}: {text}")
+      }
+    }
+  }
+}
+
+test "a part has a fair cue at every entrance, and nowhere else" (seed: u16) {
+  each_possible_script(seed, turns => check_cues(typed(turns)))
+}
