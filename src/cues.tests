@@ -84,3 +84,16 @@ test "an actor who has begun another word is no longer taken to have stopped" {
   expect cues_of("A", "A: [o|uno [p|x\nB: [o|sí|] cul[p|pa")
     == ["beginning +B > [uno", "over sí cul- > [x"]
 }
+
+test "actors who had both stopped each have a cue to come in again" {
+  expect cues_of("A", "A: [o|uno|] [p|x\nB: [o|sí|] [p|y")
+    == ["beginning +B > [uno", "over sí > [x"]
+}
+
+test "a closing bracket inside a word doesn't stop its speaker" {
+  expect cues_of("A", "A: [o|uno [p|x\nB: [o|ca|][p|sa") == ["beginning +B > [uno", "over ca- > [x"]
+}
+
+test "a speaker who stops to wait for someone else has finished for now" {
+  expect cues_of("B", "A: a|p] [q|b\nB: [p|x\nC: c\nD: [q|y") == ["after a > [x"]
+}

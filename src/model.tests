@@ -143,9 +143,9 @@ test "a part has its actor's words, with a true cue above each speech" (seed: u1
       spoken = printed.lines().filter(line => line.starts_with(" ")).join(" ")
       expect without_brackets(spoken.replace("·     ", "")) == words_of(turns, actor)
       expect printed.count("\n\n") == turns.count(turn => turn.actor == actor)
-      for paragraph in printed.split_text("\n\n")[1..] {
-        expect paragraph.lines().first_where(line => not line.starts_with("#"))?.starts_with("> ")
-          == true
+      headings = headings_of(turns, actor)
+      for speech, paragraph in printed.split_text("\n\n")[1..] {
+        expect paragraph.starts_with(headings[speech].map(note => "{note}\n").join("") + "> ")
       }
 
       for line in printed.lines() {
@@ -153,6 +153,20 @@ test "a part has its actor's words, with a true cue above each speech" (seed: u1
       }
     }
   })
+}
+
+// For each of an actor's speeches, the nearest notes since their last.
+fn headings_of(turns: [Turn], actor: Int) -> List<List<Text>> {
+  var headings = List<List<Text>>(), from = 0
+  for index, turn in turns {
+    if turn.actor != actor { continue }
+    headings.push(
+      turns[from..index + 1].last_where(each => not each.notes.is_empty())?.notes else []
+    )
+    from = index + 1
+  }
+
+  headings
 }
 
 fn actor_named(text: Str) -> Int {

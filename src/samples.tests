@@ -81,8 +81,8 @@ pub fn random_turns(seed: u32) -> List<Turn> {
 }
 
 pub fn each_possible_script(first_seed: u16, check: fn(List<Turn>)) {
-  for offset in 0..10 {
-    turns = random_turns(u32(Int(first_seed) * 10 + offset))
+  for offset in 0..30 {
+    turns = random_turns(u32(Int(first_seed) * 30 + offset))
     if can_be_performed(turns) { check(turns) }
   }
 }
