@@ -43,19 +43,23 @@ spec fn is_earlier(a: Spot, b: Spot) -> Bool {
 }
 
 pub fn check_layout(pieces: [Piece], spots: [Spot]) -> Bool {
-  claim if result { is_faithful(pieces, spots) }
+  claim result == is_faithful(pieces, spots)
 
   spots.size == pieces.size and check_order(pieces, spots) and check_columns(pieces, spots)
 }
 
 fn check_order(pieces: [Piece], spots: [Spot]) -> Bool {
   require spots.size == pieces.size
-  claim if result { keeps_order(pieces, spots) }
+  claim result == keeps_order(pieces, spots)
 
   var latest = Map<Int, Spot>()
   for index, piece in pieces {
     invariant every i in 0..index {
       latest.get(pieces[i].actor) is some(last) and not is_earlier(last, spots[i])
+    }
+
+    invariant every actor, last in latest {
+      any i in 0..index { pieces[i].actor == actor and spots[i] == last }
     }
 
     spot = spots[index]
@@ -72,7 +76,7 @@ fn check_order(pieces: [Piece], spots: [Spot]) -> Bool {
 
 fn check_columns(pieces: [Piece], spots: [Spot]) -> Bool {
   require spots.size == pieces.size
-  claim if result { lines_up(pieces, spots) }
+  claim result == lines_up(pieces, spots)
 
   var spot_of = Map<Int, Spot>(), point_at = Map<Spot, Int>()
   for index, piece in pieces {
@@ -80,6 +84,14 @@ fn check_columns(pieces: [Piece], spots: [Spot]) -> Bool {
       if pieces[i].bracket is some(seen) {
         spot_of.get(seen.point) == spots[i] and point_at.get(spots[i]) == seen.point
       }
+    }
+
+    invariant every point, spot in spot_of {
+      any i in 0..index { pieces[i].bracket?.point == point and spots[i] == spot }
+    }
+
+    invariant every spot, point in point_at {
+      any i in 0..index { pieces[i].bracket?.point == point and spots[i] == spot }
     }
 
     bracket = piece.bracket else continue
