@@ -3,7 +3,7 @@
 import unicode { display_width }
 import ./order
 import ./rules
-import ./script { Script }
+import ./script { Piece, Script }
 
 // Returns a spot for each piece. `room` is how many columns there are beside the names, and only
 // what doesn't fit in an empty band goes past that.
@@ -182,15 +182,40 @@ fn Setter.set(edit self, script: Script, index: Int, column: Int) {
 // The pieces in start..end, which are all that one speech has in one band.
 pub data Row { speech: Int, start: Int, end: Int }
 
+// Each band has only its own rows, in the script's order.
+pub spec fn are_bands(pieces: [Piece], spots: [rules.Spot], bands: [List<Row>]) -> Bool {
+  every band, rows in bands {
+    every j, row in rows {
+      rules.is_row(pieces, spots, row)
+        and spots[row.start].band == band
+        and every i in 0..j { rows[i].end <= row.start }
+    }
+  }
+}
+
 // Returns each band's rows, in the order of their speeches.
 pub fn bands(script: Script, spots: [rules.Spot]) -> List<List<Row>> {
+  require spots.size == script.pieces.size
+  claim are_bands(script.pieces, spots, result)
+  claim every index in 0..spots.size { rules.has_piece(result, index) }
+
   var all = List<List<Row>>()
   for index, piece in script.pieces {
+    invariant are_bands(script.pieces, spots, all)
+    invariant every rows in all {
+      every row in rows { row.end <= index }
+    }
+
+    invariant every done in 0..index {
+      0 <= spots[done].band < all.size
+        and any row in all[spots[done].band] { row.start <= done < row.end }
+    }
+
     band = spots[index].band
     while all.size <= band { all.push([]) }
 
     edit rows = all[band]
-    if rows.last()?.speech == piece.speech {
+    if rows.last() is some(last) and last.speech == piece.speech and last.end == index {
       rows[rows.size - 1].end = index + 1
     } else {
       rows.push(Row { speech: piece.speech, start: index, end: index + 1 })

@@ -9,7 +9,7 @@ pub fn write(script: Script, width: Int) -> Text {
   margin = longest_name + "+: ".size
   spots = layout.place(script, width - margin)
   var page = Page {}
-  for block in blocks(script, layout.bands(script, spots)) {
+  for block in blocks(script, spots) {
     page.add_notes(script, block[0].speech, stand_apart: true)
     page.begin_paragraph()
     for index, row in block {
@@ -48,12 +48,30 @@ fn Page.add_notes(edit self, script: Script, speech: Int, stand_apart: Bool) {
 
 // Joins bands where a speech simply runs on to its next line. A block never has brackets from two
 // bands, since their columns are unrelated.
-fn blocks(script: Script, bands: [List<Row>]) -> List<List<Row>> {
+fn blocks(script: Script, spots: [rules.Spot]) -> List<List<Row>> {
+  proved require rules.is_faithful(script.pieces, spots)
+  claim rules.is_faithful_page(script.pieces, spots, result)
+
+  bands = layout.bands(script, spots)
   var all = List<List<Row>>(), is_block_plain = true
-  for band in bands {
-    is_plain = band.all(
-      row => script.pieces[row.start..row.end].all(piece => piece.bracket is none)
-    ) and band.size == 1
+  for number, band in bands {
+    invariant every rows in all {
+      every row in rows {
+        rules.is_row(script.pieces, spots, row) and spots[row.start].band < number
+      }
+    }
+
+    invariant every index in 0..spots.size {
+      if spots[index].band < number { rules.has_piece(all, index) }
+    }
+
+    invariant keeps_bands(script, spots, all)
+    invariant if is_block_plain and all.last() is some(rows) {
+      every row in rows { has_no_bracket(script, row) }
+    }
+
+    is_plain = band.size == 1
+      and script.pieces[band[0].start..band[0].end].all(piece => piece.bracket is none)
     runs_on = all.last()?.last()?.speech == band[0].speech
     if runs_on and (is_plain or is_block_plain) {
       all[all.size - 1].extend(band)
@@ -65,6 +83,35 @@ fn blocks(script: Script, bands: [List<Row>]) -> List<List<Row>> {
   }
 
   all
+}
+
+// The rows are in their bands' order. No band is split, and no two in a block both have brackets.
+spec fn keeps_bands(script: Script, spots: [rules.Spot], blocks: [List<Row>]) -> Bool {
+  require every rows in blocks {
+    every row in rows { rules.is_row(script.pieces, spots, row) }
+  }
+
+  every b, lower in blocks {
+    every j, other in lower {
+      (every a in 0..b {
+        every one in blocks[a] { spots[one.start].band < spots[other.start].band }
+      })
+        and every i in 0..j {
+          if spots[lower[i].start].band == spots[other.start].band {
+            lower[i].end <= other.start
+          } else {
+            spots[lower[i].start].band < spots[other.start].band
+              and (has_no_bracket(script, lower[i]) or has_no_bracket(script, other))
+          }
+        }
+    }
+  }
+}
+
+spec fn has_no_bracket(script: Script, row: Row) -> Bool {
+  every index, piece in script.pieces {
+    if row.start <= index < row.end { piece.bracket is none }
+  }
 }
 
 fn label(script: Script, row: Row) -> Text {

@@ -1,6 +1,6 @@
 // What a layout has to be, and what shows that a script has none. The searches for each are free to
 // change, because these checks pass every answer before it's used.
-import ./layout
+import ./layout { Row }
 import ./order
 import ./script { Piece }
 
@@ -40,6 +40,63 @@ spec fn lines_up(pieces: [Piece], spots: [Spot]) -> Bool {
 
 spec fn is_earlier(a: Spot, b: Spot) -> Bool {
   a.band < b.band or (a.band == b.band and a.column < b.column)
+}
+
+// Whether rows that are printed in these blocks, with each piece at its spot's column, show the
+// script truly: with every piece, in its own speech's row and its turn, and with just its overlaps.
+pub spec fn is_faithful_page(pieces: [Piece], spots: [Spot], blocks: [List<Row>]) -> Bool {
+  spots.size == pieces.size
+    and (every index in 0..pieces.size { has_piece(blocks, index) })
+    and (every rows in blocks {
+      every row in rows { is_row(pieces, spots, row) }
+    })
+    and every a, upper in blocks {
+      every b, lower in blocks {
+        every i, one in upper {
+          every j, other in lower {
+            rows_line_up(pieces, spots, one, other, in_one_block: a == b)
+              and if a < b or (a == b and i < j) { rows_keep_order(pieces, one, other) }
+          }
+        }
+      }
+    }
+}
+
+pub spec fn has_piece(groups: [List<Row>], index: Int) -> Bool {
+  any rows in groups {
+    any row in rows { row.start <= index < row.end }
+  }
+}
+
+// A row has some of its speech's pieces, all from one band.
+pub spec fn is_row(pieces: [Piece], spots: [Spot], row: Row) -> Bool {
+  0 <= row.start < row.end <= min(pieces.size, spots.size) and every i in row.start..row.end {
+    pieces[i].speech == row.speech and spots[i].band == spots[row.start].band
+  }
+}
+
+// Two brackets share a block and a column just when they mark the same moment.
+spec fn rows_line_up(pieces: [Piece], spots: [Spot], a: Row, b: Row, in_one_block: Bool) -> Bool {
+  require is_row(pieces, spots, a), is_row(pieces, spots, b)
+
+  every i in a.start..a.end {
+    every j in b.start..b.end {
+      if pieces[i].bracket is some(one) and pieces[j].bracket is some(other) {
+        (one.point == other.point) == (in_one_block and spots[i].column == spots[j].column)
+      }
+    }
+  }
+}
+
+// All that an actor says in the upper row is due before all that they say in the lower.
+spec fn rows_keep_order(pieces: [Piece], upper: Row, lower: Row) -> Bool {
+  require 0 <= upper.start, upper.end <= pieces.size, 0 <= lower.start, lower.end <= pieces.size
+
+  every i in upper.start..upper.end {
+    every j in lower.start..lower.end {
+      if pieces[i].actor == pieces[j].actor { i < j }
+    }
+  }
 }
 
 pub fn check_layout(pieces: [Piece], spots: [Spot]) -> Bool {
