@@ -1,13 +1,32 @@
 // Prints a script in the aligned notation.
 import unicode { display_width }
 import ./layout { Row }
+import ./proofreader
 import ./script { Script, tie }
 import ./rules
 
 pub fn write(script: Script, width: Int) -> Text {
+  claim if succeeds {
+    proofreader.find_brackets(script, result) is some(found)
+      and found.size == script.pieces.size
+      and rules.lines_up(script.pieces, found)
+  }
+
+  claim if fails {
+    every spots: List<rules.Spot> { not rules.is_faithful(script.pieces, spots) }
+  }
+
   longest_name = script.actors.map(name => display_width(name)).max() else 0
   margin = longest_name + "+: ".size
-  spots = layout.place(script, width - margin)
+  text = typeset(script, layout.place(script, width - margin), margin)
+  found = proofreader.find_brackets(script, text) else panic("the page's words aren't the script's")
+  if not rules.check_columns(script.pieces, found) { panic("the page's brackets are out of line") }
+  text
+}
+
+fn typeset(script: Script, spots: [rules.Spot], margin: Int) -> Text {
+  proved require rules.is_faithful(script.pieces, spots)
+
   var page = Page {}
   for block in blocks(script, spots) {
     page.add_notes(script, block[0].speech, stand_apart: true)

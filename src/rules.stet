@@ -26,7 +26,7 @@ spec fn keeps_order(pieces: [Piece], spots: [Spot]) -> Bool {
 }
 
 // Two brackets share a band and a column just when they mark the same moment.
-spec fn lines_up(pieces: [Piece], spots: [Spot]) -> Bool {
+pub spec fn lines_up(pieces: [Piece], spots: [Spot]) -> Bool {
   require spots.size == pieces.size
 
   every j in 0..pieces.size {
@@ -131,7 +131,7 @@ fn check_order(pieces: [Piece], spots: [Spot]) -> Bool {
   true
 }
 
-fn check_columns(pieces: [Piece], spots: [Spot]) -> Bool {
+pub fn check_columns(pieces: [Piece], spots: [Spot]) -> Bool {
   require spots.size == pieces.size
   claim result == lines_up(pieces, spots)
 

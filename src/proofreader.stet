@@ -1,0 +1,81 @@
+// Reads a finished page against its script. It knows nothing of the layout, and goes by the text
+// alone, as the studio will.
+import unicode { display_width }
+import ./rules { Spot }
+import ./script { Script, tie }
+
+// Returns the block and the column in which each piece's bracket is printed. It's none unless the
+// page has, besides notes, just each actor's pieces, in order and under that actor's name, with
+// every word whole and apart from the next.
+pub fn find_brackets(script: Script, page: Str) -> List<Spot>? {
+  var reader = Proofreader {
+    unread: List.filled(script.actors.size, Deque<Int>()),
+    found: List.filled(script.pieces.size, Spot { band: 0, column: 0 }),
+  }
+
+  for index, piece in script.pieces { reader.unread[piece.actor].push_back(index) }
+  for actor, name in script.actors { reader.actors[name] = actor }
+  for line in page.lines() {
+    if not reader.accepts_line(script, line) { return none }
+  }
+
+  if reader.unread.all(pieces => pieces.is_empty()) { reader.found } else { none }
+}
+
+type Proofreader {
+  unread: List<Deque<Int>>,  // for each actor, the pieces that are still to come
+  found: List<Spot>,
+  actors: Map<Text, Int> = Map(),
+  above: Int? = none,  // the actor on the line above
+  block: Int = 0,
+}
+
+fn Proofreader.accepts_line(edit self, script: Script, line: Str) -> Bool {
+  if line.is_empty() or line.starts_with("#") {
+    if line.is_empty() { @block += 1 }
+    @above = none
+    return true
+  }
+
+  label = if line.starts_with(" ") { "" } else { line.cut(':').0 }
+  if not label.is_empty() { @above = @actors.get(label.trim_suffix("+")) }
+  actor = @above else return false
+  first = @unread[actor].first() else return false
+  is_new_speech = not label.is_empty() and not label.ends_with("+")
+  if is_new_speech != (first == script.speech_of(first).start) { return false }
+
+  words =
+    line[label.size..].strip_prefix(if label.is_empty() { " " } else { ": " }) else return false
+  @accepts_words(script, first, line, words)
+}
+
+// `words` is the end of the line, and has to hold the piece `first` and some that follow it.
+fn Proofreader.accepts_words(edit self, script: Script, first: Int, line: Str, words: Str) -> Bool {
+  var rest = words, measured = 0, column = 0
+  end = script.speech_of(first).end
+  for index in first..end {
+    piece = script.pieces[index]
+    if piece.is_tied and index > first {
+      while rest.starts_with(tie) { rest = rest[tie.size..] }
+    } else if rest.starts_with(" ") or index == first or script.touches_previous(index) {
+      rest = rest.trim_start()
+    } else {
+      return false
+    }
+
+    rest = rest.strip_prefix(piece.lead) else return false
+    if piece.bracket is some(bracket) {
+      column += display_width(line[measured..line.size - rest.size])
+      measured = line.size - rest.size
+      @found[index] = Spot { band: @block, column }
+      rest = rest.strip_prefix(bracket.side.symbol) else return false
+    }
+
+    rest = rest.strip_prefix(piece.text) else return false
+    _ = @unread[piece.actor].pop_front()
+    is_mid_word = index + 1 < end and script.pieces[index + 1].is_tied
+    if rest == if is_mid_word { tie } else { "" } { return true }
+  }
+
+  false
+}
