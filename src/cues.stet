@@ -165,6 +165,11 @@ fn Timeline.last_letters(self, start: Int, end: Int, band: Int) -> Heard? {
 }
 
 fn Timeline.latest(self, candidates: [Heard]) -> Heard? {
+  claim (result is none) == candidates.is_empty()
+  claim if result is some(last) {
+    candidates.has(last) and every other in candidates { @end_of(other) <= @end_of(last) }
+  }
+
   candidates.max_by(heard => @end_of(heard))
 }
 

@@ -88,8 +88,26 @@ fn steps_between_points(script: Script) -> Map<(Int, Int), rules.Step> {
 // Cuts a circle down until no actor has two steps in it, since an actor's own order leads straight
 // from the earlier step to the later. That leaves out the speeches that merely lie along the way.
 fn shortened(script: Script, circle: [rules.Step]) -> List<rules.Step> {
+  claim if rules.is_circle(script.pieces, circle) { rules.is_circle(script.pieces, result) }
+  claim if rules.is_circle(script.pieces, circle) { has_each_actor_once(script, result) }
+
   var kept = List<rules.Step>()
-  for step in circle {
+  for done, step in circle {
+    invariant if rules.is_circle(script.pieces, circle) {
+      kept.all(each => rules.goes_forward(script.pieces, each))
+        and has_each_actor_once(script, kept)
+        and (every i in 1..kept.size {
+          rules.meet(script.pieces[kept[i - 1].to], script.pieces[kept[i].from])
+        })
+        and if done == 0 {
+          kept.is_empty()
+        } else {
+          kept.size > 0
+            and kept[0].from == circle[0].from
+            and kept[kept.size - 1].to == circle[done - 1].to
+        }
+    }
+
     actor = script.pieces[step.from].actor
     index = kept.find_where(other => script.pieces[other.from].actor == actor) else {
       kept.push(step)
@@ -106,4 +124,12 @@ fn shortened(script: Script, circle: [rules.Step]) -> List<rules.Step> {
   }
 
   kept
+}
+
+spec fn has_each_actor_once(script: Script, steps: [rules.Step]) -> Bool {
+  every j in 0..steps.size {
+    every i in 0..j {
+      script.pieces.get(steps[i].from)?.actor != script.pieces.get(steps[j].from)?.actor
+    }
+  }
 }

@@ -169,11 +169,11 @@ pub fn is_circle(pieces: [Piece], steps: [Step]) -> Bool {
     and meet(pieces[steps[steps.size - 1].to], pieces[steps[0].from])
 }
 
-fn goes_forward(pieces: [Piece], step: Step) -> Bool {
+pub fn goes_forward(pieces: [Piece], step: Step) -> Bool {
   0 <= step.from < step.to < pieces.size and pieces[step.from].actor == pieces[step.to].actor
 }
 
-fn meet(a: Piece, b: Piece) -> Bool {
+pub fn meet(a: Piece, b: Piece) -> Bool {
   a.bracket is some(one) and b.bracket is some(other) and one.point == other.point
 }
 
