@@ -40,12 +40,12 @@ fn bracket_of(script: Script, piece: Int) -> Bracket {
 
 // Returns steps that each end at the meeting point where the next begins, the last at the first's.
 fn find_circle(script: Script) -> List<rules.Step>? {
-  if repeated_point(script) is some(step) { return [step] }
-
   steps = steps_between_points(script)
   points = graph.Graph.from_edges(script.points.size, steps.keys())
     else panic("a script that fits in memory has under 2^30 brackets")
   _ = points.reverse_toposort() catch cycle {
+    if repeated_point(script) is some(step) { return [step] }
+
     nodes = cycle.nodes.map(node => Int(node))
     circle = List.filled_by(nodes.size, index => {
       steps.get((nodes[index], nodes[(index + 1) % nodes.size])) else panic("each edge is a step")

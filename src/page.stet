@@ -35,7 +35,8 @@ fn typeset(script: Script, spots: [rules.Spot], margin: Int) -> Text {
       page.add_notes(script, row.speech, stand_apart: false)
       is_same_speech = index > 0 and block[index - 1].speech == row.speech
       name = if is_same_speech { "" } else { label(script, row) }
-      page.text.add("{unicode.pad_end(name, margin)}{words(script, spots, row)}\n")
+      page.text.add(unicode.pad_end(name, margin))
+      page.add_words(script, spots, row)
     }
   }
 
@@ -138,16 +139,18 @@ fn label(script: Script, row: Row) -> Text {
   script.actors[speech.actor] + if row.start == speech.start { ":" } else { "+:" }
 }
 
-fn words(script: Script, spots: [rules.Spot], row: Row) -> Text {
-  var text = "", filled = 0
+fn Page.add_words(edit self, script: Script, spots: [rules.Spot], row: Row) {
+  var filled = 0
   for index in row.start..row.end {
     piece = script.pieces[index]
     padding = if piece.is_tied and index > row.start { tie } else { " " }
-    text.add(padding.repeat(spots[index].column - display_width(piece.lead) - filled))
-    text.add(piece.as_printed())
+    for _ in filled..spots[index].column - display_width(piece.lead) { @text.add(padding) }
+    @text.add(piece.lead)
+    if piece.bracket is some(bracket) { @text.add(bracket.side.symbol) }
+    @text.add(piece.text)
     filled = spots[index].column + piece.width_after_lead()
   }
 
-  if script.pieces.get(row.end)?.is_tied == true { text.add(tie) }
-  text
+  if script.pieces.get(row.end)?.is_tied == true { @text.add(tie) }
+  @text.push('\n')
 }

@@ -152,10 +152,12 @@ pub fn check_columns(pieces: [Piece], spots: [Spot]) -> Bool {
     }
 
     bracket = piece.bracket else continue
-    if spot_of.get(bracket.point) is some(spot) and spot != spots[index] { return false }
-    if point_at.get(spots[index]) is some(point) and point != bracket.point { return false }
-    spot_of[bracket.point] = spots[index]
-    point_at[spots[index]] = bracket.point
+    if spot_of.get(bracket.point) is some(spot) {
+      if spot != spots[index] { return false }
+    } else {
+      if point_at.get_or_insert(spots[index], bracket.point) != bracket.point { return false }
+      spot_of[bracket.point] = spots[index]
+    }
   }
 
   true
