@@ -27,6 +27,10 @@ fn write_part(script: Script, entrances: [List<Entrance>], actor: Int, style: St
 }
 
 fn write_speech(script: Script, speech: Speech, entrances: [Entrance], style: Style) -> Text {
+  // The entrances divide the whole speech among them, or else words would be left out or repeated.
+  require entrances.first()?.piece == speech.start
+  require every i in 1..entrances.size { entrances[i - 1].piece < entrances[i].piece < speech.end }
+
   var text = ""
   for index, entrance in entrances {
     end: Int = entrances.get(index + 1)?.piece else speech.end
