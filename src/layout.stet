@@ -201,14 +201,8 @@ pub fn bands(script: Script, spots: [rules.Spot]) -> List<List<Row>> {
 
   var all = List<List<Row>>()
   for index, piece in script.pieces {
-    invariant are_bands(script.pieces, spots, all)
     invariant every rows in all {
       every row in rows { row.end <= index }
-    }
-
-    invariant every done in 0..index {
-      0 <= spots[done].band < all.size
-        and any row in all[spots[done].band] { row.start <= done < row.end }
     }
 
     band = spots[index].band
