@@ -23,6 +23,11 @@ test "the same column in another block is another moment" {
   expect unaligned("A:  [a\nB:  [b\n\nA+: [c\nC:  [d") == "A: [m1|a [m2|c\nB: [m1|b\nC: [m2|d\n"
 }
 
+test "blocks are told apart in a long script, whatever their columns" {
+  text = List.filled(30, "A: [a        [b\nB: [c        [d\n").join("\n")
+  expect parse(text).points.size == 60
+}
+
 test "an edit that ruined the alignment is refused" {
   expect unaligned("A: yo [no\nB:   [sí") == """
     in:1:7: this [ lines up with no other bracket in its block

@@ -96,4 +96,5 @@ test "a closing bracket inside a word doesn't stop its speaker" {
 
 test "a speaker who stops to wait for someone else has finished for now" {
   expect cues_of("B", "A: a|p] [q|b\nB: [p|x\nC: c\nD: [q|y") == ["after a > [x"]
+  expect cues_of("B", "A: a[p|[q|b\nB: [p|x\nC: c\nD: [q|y") == ["after a- > [x"]
 }

@@ -20,6 +20,12 @@ test "a speech goes on below its name, or after NAME+" {
     == "ANA=uno/dijo: #2/tres/LUIS=no/"
 }
 
+test "a line continues a speech once it's past the name, unless a note comes between" {
+  expect outline("ANA: x\n    B: y") == "ANA=x/B: y/"
+  expect outline("ANA: x\n   B: y") == "ANA=x/B=y/"
+  expect outline("ANA: x\n# nota\n    y").starts_with("in:3:5: expected \"NAME:\"")
+}
+
 test "names that are set flush right begin their own speeches" {
   expect outline("RODRIGO: uno\n    ANA: dos") == "RODRIGO=uno/ANA=dos/"
 }
