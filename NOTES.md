@@ -18,7 +18,7 @@ SPEC.md shows no script, so both notations in README.md are our own. Try them on
 
 ## Other rules
 - Names of actors and of points ignore case, but not accents. The first spelling is the one that's printed.
-- Columns are counted as a terminal shows them, from left to right, with a tab stop every 8. Other control characters, and marks that turn the text around, are refused.
+- Columns are counted as a terminal shows them, from left to right, with a tab stop every 8. Other control characters, and marks that turn the text around, are refused. A byte order mark before a name or a note is dropped.
 - An empty speech is refused.
 - A run of spaces becomes one, and spaces just inside a bracket move outside it. A no-break space is part of its word.
 - A word is broken across lines only at its second or a later bracket, and the line then ends with `·`. A part breaks one only for a cue. A word, a name or a note that's too wide is printed whole, with a warning on standard error and exit code 0.

@@ -89,10 +89,25 @@ In an editable script:
 
 ## What's proved, and what's tested
 
-**Checked on every run.** `align` and `parts` check the positions that they've worked out, and stop if the check fails. Positions that pass are proved to keep these rules (src/rules.stet):
-- Two brackets get the same column, in the same group of lines, exactly when they mark the same moment.
-- Each actor's words go from left to right and then down, in their order.
+Every proof starts from the script as it was read, so none covers the reading of either notation. The rules that they use are in src/rules.stet.
 
-Likewise, the brackets blamed for an impossible order are checked before they're named. If they pass, it's proved that no positions could keep both rules.
+**Checked on every run.** If one of these checks fails, the program stops with exit code 101 and prints no script.
+- `align` and `parts` check the positions that they've worked out. The check is proved to pass exactly when each actor's words go in order, from left to right and then down, and two brackets have the same column in the same group of lines just when they mark the same moment.
+- `align` then proofreads its finished text. Each actor's words have to be there in order, under that actor's name, with nothing added but notes. The brackets' columns and blocks are measured from the text, and have to pass the same proved check. The code that finds the words and measures the columns is only tested.
+- `parts` checks that a speech's entrances divide up the whole speech.
+- The brackets blamed for an impossible order are checked before they're named. If they pass, it's proved that no positions could keep the rules, so a possible order is never called impossible.
 
-**Only tested,** on examples and on random scripts against a plain model: that those checks never fail; reading both notations; printing the text at its positions; that a page reads back with the same words and overlaps; that lines fit the width; and that a part has its actor's words, under cues that quote real words. Which words make the cue is tested on examples alone.
+**Proved outright.**
+- Positions that pass are gathered into rows and blocks that leave out no word, keep each actor's order, and put two brackets in one block and column just when they mark the same moment. That stops short of turning the rows into text.
+- Shortening a circle of meeting points leaves a circle, in which no actor appears twice. Finding the circle, and wording the refusal, are only tested.
+- Of the words that could cue an entrance during an overlap, those chosen end last. Finding the candidates, and where each ends, is only tested.
+
+**Only tested,** on examples and on random scripts against plain models. The scripts have combining accents, wide and invisible characters, notes and lone brackets.
+- The checks above never fail, so each script is either set or refused.
+- Both notations are read rightly, including random pages with tabs, uneven margins and continued lines.
+- A page reads back with the same words, notes and overlaps.
+- A refusal gives the right actors, points, lines and columns.
+- No line of a page or a part is too wide, unless it can't be broken.
+- A part has its actor's words, and the right cue at each entrance. Where a cue is chosen by counting columns, the model accepts either reading of a word that straddles the column.
+
+Widths come from Stet's Unicode tables. An editor or a font that draws a character at another width will show the brackets out of line.
