@@ -48,3 +48,12 @@ test "a plain speech between two interruptions keeps its turn" {
 test "what can't fit gets a band to itself" {
   expect placed("A: a larguísimo b", 3) == ["a@0", "larguísimo@0", "b@0"]
 }
+
+test "a plain speech that has to wait for its own actor still gets a band to itself" {
+  expect placed("A: [p|a\nA: b\nB: [p|uno dos") == ["[a@0 [uno@0 dos@5", "b@0"]
+}
+
+test "a speech isn't broken off for one that can't begin yet" {
+  expect placed("A: a [p|b\nB: [q|x\nC: [p|y [q|z") == ["a@0 [b@2 [x@5 [y@2 [z@5"]
+  expect placed("A: a [p|b\nA: c\nB: [p|x") == ["a@0 [b@2 [x@2", "c@0"]
+}
