@@ -43,6 +43,9 @@ type Setter {
   is_band_empty: Bool = true,
   bracket_columns: Set<Int> = Set(),  // those that this band's points have taken
 
+  // Speeches that were called while their actors were busy, and can now be called again.
+  put_off: Heap<Int> = Heap(),
+
   // The pieces that wait for nothing, to try in this band and in the next. One bracket stands for
   // all those of its point.
   ready: Deque<Int> = Deque(),
@@ -58,23 +61,27 @@ fn Setter.set_all(edit self, script: Script) {
     } else if not @held_over.is_empty() {
       @begin_band()
       swap(edit @ready, edit @held_over)
-    } else if @called < script.speeches.size {
-      if not @does_next_speech_meet_band(script) { @begin_band() }
+    } else if @next_speech(script) is some(speech) {
+      meets_band = script.first_meeting(speech).any(at => @last_in_band(script, at) is not none)
       @call_next_speech(script)
+
+      // A speech that can't begin yet is no reason to break off the others.
+      if not meets_band and not @ready.is_empty() { @begin_band() }
     } else {
       return
     }
   }
 }
 
-// Whether someone in this band has just reached the point where the next speech first meets them.
-fn Setter.is_next_speech_due(self, script: Script) -> Bool {
-  @called < script.speeches.size
-    and script.first_meeting(@called).any(index => { @last_in_band(script, index) == index - 1 })
+fn Setter.next_speech(self, script: Script) -> Int? {
+  if @put_off.peek() is some(speech) { return speech }
+  if @called < script.speeches.size { @called } else { none }
 }
 
-fn Setter.does_next_speech_meet_band(self, script: Script) -> Bool {
-  script.first_meeting(@called).any(index => @last_in_band(script, index) is not none)
+// Whether someone in this band has just reached the point where the next speech first meets them.
+fn Setter.is_next_speech_due(self, script: Script) -> Bool {
+  @next_speech(script) is some(speech)
+    and script.first_meeting(speech).any(index => { @last_in_band(script, index) == index - 1 })
 }
 
 // The latest piece that this piece's speech has in this band.
@@ -95,7 +102,14 @@ fn Setter.begin_band(edit self) {
   @bracket_columns = Set()
 }
 
+fn is_listed_first(speech: Int, other: Int) -> Bool { speech < other }
+
 fn Setter.call_next_speech(edit self, script: Script) {
+  if @put_off.pop(is_listed_first) is some(again) {
+    @reach(script, script.speeches[again].start)
+    return
+  }
+
   speech = script.speeches[@called]
   @voices[speech.actor].speeches.push_back(@called)
   @called += 1
@@ -174,9 +188,7 @@ fn Setter.set(edit self, script: Script, index: Int, column: Int) {
   }
 
   _ = @voices[piece.actor].speeches.pop_front()
-  if @voices[piece.actor].speeches.first() is some(next) {
-    @reach(script, script.speeches[next].start)
-  }
+  if @voices[piece.actor].speeches.first() is some(next) { @put_off.push(next, is_listed_first) }
 }
 
 // The pieces in start..end, which are all that one speech has in one band.
