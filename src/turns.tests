@@ -44,3 +44,18 @@ test "where there's room, a speech pauses only for something that comes between"
     }
   })
 }
+
+test "speeches are heard as they're listed, unless an overlap spans them" (seed: u16, room: Width) {
+  each_layout(seed, room, (script, spots) => {
+    var farthest_met = 0
+    for index, speech in script.speeches {
+      if farthest_met < index {
+        for above in spots[..speech.start] {
+          expect spots[speech.start..].all(below => above.band < below.band)
+        }
+      }
+
+      for other in met_by(script, index) { farthest_met = max(farthest_met, other) }
+    }
+  })
+}
