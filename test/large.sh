@@ -30,6 +30,18 @@ for script in monologue chain; do
   [ "$(grep -c '^> ' parts)" -gt $count ]
 done
 
+# Two long speeches that meet nobody. This takes a second, and minutes if each line costs a search.
+awk 'BEGIN {
+  for (actor = 1; actor <= 2; actor++) {
+    printf "VOZ %d:", actor
+    for (i = 0; i < 400000; i++) printf " palabra"
+    print ""
+  }
+}' > narration
+
+timeout 30 "$PROGRAM" align narration --width 20 > page
+[ "$(grep -c palabra page)" = 800000 ]
+
 # Closing the chain makes a circle through every speech, of which a few are enough to name.
 echo 'FIN: [m1|otra vez' >> chain
 code=0
