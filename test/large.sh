@@ -4,6 +4,9 @@ set -eu
 
 count=20000
 
+# Each run takes about a second at most, and minutes if its time grows with the square of the input.
+overlap() { timeout 30 "$PROGRAM" "$@"; }
+
 # One speech that's interrupted all the way through.
 awk -v count=$count 'BEGIN {
   printf "ANA:"
@@ -19,33 +22,42 @@ awk -v count=$count 'BEGIN {
   printf "FIN: [m%d|basta\n", count
 }' > chain
 
-for script in monologue chain; do
-  for width in 40 1000; do
-    "$PROGRAM" align $script --width $width > page
-    "$PROGRAM" unalign page > back
-    cmp $script back
-  done
+# Two actors interrupt a third all the way through, with one speech each.
+awk -v count=$count 'BEGIN {
+  printf "ANA:"
+  for (i = 1; i <= count; i++) printf " y entonces le dije [m%d|que no", i
+  for (actor = 1; actor <= 2; actor++) {
+    printf "\nVOZ %d:", actor
+    for (i = 1; i <= count; i++) printf " [m%d|ajá", i
+  }
+  print ""
+}' > chorus
 
-  "$PROGRAM" parts $script > parts
-  [ "$(grep -c '^> ' parts)" -gt $count ]
-done
-
-# Two long speeches that meet nobody. This takes a second, and minutes if each line costs a search.
-awk 'BEGIN {
+# Many short speeches and then two long ones, none of which meets another.
+awk -v count=$count 'BEGIN {
+  for (i = 0; i < count; i++) printf "VOZ %d: ya voy\n\n", i % 50
   for (actor = 1; actor <= 2; actor++) {
     printf "VOZ %d:", actor
-    for (i = 0; i < 400000; i++) printf " palabra"
-    print ""
+    for (i = 0; i < 20 * count; i++) printf " interminablemente"
+    print (actor == 1 ? "\n" : "")
   }
 }' > narration
 
-timeout 30 "$PROGRAM" align narration --width 20 > page
-[ "$(grep -c palabra page)" = 800000 ]
+for script in monologue chain chorus narration; do
+  for width in 40 1000; do
+    overlap align $script --width $width > page
+    overlap unalign page > back
+    cmp $script back
+  done
+
+  overlap parts $script > parts
+  [ "$(grep -c '^> ' parts)" -gt $count ]
+done
 
 # Closing the chain makes a circle through every speech, of which a few are enough to name.
 echo 'FIN: [m1|otra vez' >> chain
 code=0
-"$PROGRAM" align chain > page 2> errors || code=$?
+overlap align chain > page 2> errors || code=$?
 [ $code = 1 ]
 [ ! -s page ]
 grep -q 'impossible order' errors
