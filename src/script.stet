@@ -27,7 +27,14 @@ pub data Piece {
 }
 
 // Its pieces are those in start..end, and it has at least one.
-pub data Speech { actor: Int, line: Int, notes: List<Text>, start: Int, end: Int }
+pub data Speech {
+  actor: Int,
+  line: Int,
+  notes: List<Text>,
+  start: Int,
+  end: Int,
+  first_shared_point: Int? = none,
+}
 
 // A meeting point, and the pieces that hold its brackets. A "]" that meets nobody has a point to
 // itself, with no name, so that it too gets a column of its own.
@@ -65,12 +72,8 @@ pub fn Script.speech_of(self, piece: Int) -> read Speech { @speeches[@pieces[pie
 
 // The pieces at the first point that a speech shares with another, if there is one.
 pub fn Script.first_meeting(self, speech: Int) -> [Int] {
-  for piece in @pieces[@speeches[speech].start..@speeches[speech].end] {
-    bracket = piece.bracket else continue
-    if @points[bracket.point].is_shared() { return @points[bracket.point].pieces }
-  }
-
-  []
+  point = @speeches[speech].first_shared_point else return []
+  @points[point].pieces
 }
 
 // Whether a piece follows the one before it in its speech with no space between them.
@@ -98,6 +101,14 @@ pub data Mark { side: Side, at: Position, key: Text?, name: Text = "" }
 pub fn build(source: Source, interpret: fn([Token]) -> List<Atom> fails Refusal) -> Script {
   var builder = Builder { script: Script { actors: source.actors, last_notes: source.last_notes } }
   for draft in source.drafts { builder.add_speech(draft, interpret(draft.tokens)) }
+
+  for piece in builder.script.pieces {
+    bracket = piece.bracket else continue
+    edit speech = builder.script.speeches[piece.speech]
+    if speech.first_shared_point is none and builder.script.points[bracket.point].is_shared() {
+      speech.first_shared_point = bracket.point
+    }
+  }
 
   builder.script
 }
