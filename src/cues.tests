@@ -98,3 +98,12 @@ test "a speaker who stops to wait for someone else has finished for now" {
   expect cues_of("B", "A: a|p] [q|b\nB: [p|x\nC: c\nD: [q|y") == ["after a > [x"]
   expect cues_of("B", "A: a[p|[q|b\nB: [p|x\nC: c\nD: [q|y") == ["after a- > [x"]
 }
+
+test "the cue after an overlap is its last word, though the closing brackets line up" {
+  expect cues_of("C", "A: [p|uno dos tres|q]\nB: [p|no|q]\nC: x") == ["after … dos tres > x"]
+}
+
+test "the cue at a bracket is from whoever spoke last, even if they have no bracket there" {
+  expect cues_of("C", "A: eh [a|uno dos tres|b]\nB: [a|no|b] [c|luego\nC: [c|ya")
+    .all(cue => cue.starts_with("after … dos tres"))
+}
