@@ -218,24 +218,63 @@ fn cued_tokens(part: Str) -> List<(Text, Text?)> {
   tokens
 }
 
-fn check_cues(text: Str) {
-  script = editable.parse(text)
-  sheet = Sheet(page.write(script, 1000))
-  for index, name in script.actors {
-    printed = cued_tokens(parts.write(script, [index], parts.Style { width: 1000, cue_words }))
-    spoken = sheet.select((_, each) => names[each.actor] == name)
-    expect printed.map(each => each.0) == spoken.map(at => sheet.tokens[at].text)
-    for position, at in spoken {
-      verdict = sheet.verdict(at)
-      cue = printed[position].1
-      is_right = if cue is some(given) { verdict.fair.has(given) } else { not verdict.is_needed }
-      if not is_right {
-        panic("{name}'s token {position} has the cue {cue else "none"}, not {verdict.fair}: {text}")
-      }
+// Calls `is_right` for each token of some random scripts, with every token's cue in the parts.
+fn check_each_token(seed: u16, is_right: fn(Sheet, List<Text?>, Int) -> Bool) {
+  each_possible_script(seed, turns => {
+    script = editable.parse(typed(turns))
+    aligned = page.write(script, 1000)
+    sheet = Sheet(aligned)
+    var cues: List<Text?> = List.filled(sheet.tokens.size, none)
+    for index, name in script.actors {
+      printed = cued_tokens(parts.write(script, [index], parts.Style { width: 1000, cue_words }))
+      spoken = sheet.select((_, each) => names[each.actor] == name)
+      expect printed.map(each => each.0) == spoken.map(at => sheet.tokens[at].text)
+      for position, at in spoken { cues[at] = printed[position].1 }
     }
-  }
+
+    for at, token in sheet.tokens {
+      if is_right(sheet, cues, at) { continue }
+      place = "line {token.row + 1}, column {token.column + 1}"
+      panic("the cue at {place} is {cues[at] else "missing"}:\n{aligned}")
+    }
+  })
 }
 
 test "a part has a fair cue at every entrance, and nowhere else" (seed: u16) {
-  each_possible_script(seed, turns => check_cues(typed(turns)))
+  check_each_token(seed, (sheet, cues, at) => {
+    verdict = sheet.verdict(at)
+    if cues[at] is some(given) { verdict.fair.has(given) } else { not verdict.is_needed }
+  })
+}
+
+// The rest of these tests say what would let an actor down, however the cues are chosen.
+
+// Whether another actor says something whole after one token has ended, and before a later begins.
+fn Sheet.is_word_between(self, earlier: Int, later: Int) -> Bool {
+  from = @tokens[earlier]
+  to = @tokens[later]
+  @tokens.any(each => {
+    each.is_letters()
+      and each.actor != to.actor
+      and (from.band, from.end()) < (each.band, each.column)
+      and (each.band, each.end()) < (to.band, to.column)
+  })
+}
+
+test "nobody else says another word between a cue and its entrance" (seed: u16) {
+  check_each_token(seed, (sheet, cues, at) => {
+    cue = cues[at] else return true
+    own = sheet.tokens[at]
+    earlier =
+      sheet.letters(sheet.select((_, each) => (each.band, each.column) <= (own.band, own.column)))
+    if cue.ends_with("at the start") {
+      return earlier.all(
+        each => sheet.tokens[each].band == own.band and sheet.tokens[each].end() >= own.column
+      )
+    }
+
+    earlier.any(
+      each => not sheet.is_word_between(each, at) and cue.ends_with(" {sheet.quote(each)}")
+    )
+  })
 }
