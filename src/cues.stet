@@ -22,7 +22,7 @@ pub data Entrance {
 // Returns each speech's entrances in order. The first is at the speech's first piece.
 pub fn entrances(script: Script) -> List<List<Entrance>> {
   spots = layout.place(script, Int.max_value())
-  timeline = Timeline { script, spots, bands: layout.bands(script, spots) }
+  timeline = Timeline(script, spots)
   var by_speech = List.filled(script.speeches.size, List<Entrance>())
   for band in timeline.bands {
     for row in band {
@@ -37,7 +37,31 @@ pub fn entrances(script: Script) -> List<List<Entrance>> {
   by_speech
 }
 
-type Timeline { script: read Script, spots: [Spot], bands: List<List<Row>> }
+type Timeline {
+  script: read Script,
+  spots: [Spot],
+  bands: List<List<Row>>,
+  said: List<List<Heard>> = [],  // each band's words and parts of words, in the order that they end
+}
+
+fn Timeline.new(script: Script, spots: [Spot]) -> Timeline {
+  var timeline = Timeline { script, spots, bands: layout.bands(script, spots) }
+  timeline.said = timeline.bands.map(band => {
+    band.flat_map(row => said_in(script, row)).sorted_by(heard => timeline.end_of(heard))
+  })
+
+  timeline
+}
+
+fn said_in(script: Script, row: Row) -> List<Heard> {
+  var said = List<Heard>()
+  for piece in row.start..row.end {
+    if not script.pieces[piece].lead.is_empty() { said.push(Heard { piece, is_lead_only: true }) }
+    if not script.pieces[piece].text.is_empty() { said.push(Heard { piece }) }
+  }
+
+  said
+}
 
 fn Timeline.entrance(self, row: Row) -> Entrance {
   piece = row.start
@@ -99,8 +123,22 @@ fn Timeline.cue_after_wait(self, row: Row, index: Int) -> Cue? {
   if @spots[other.piece].column > @end_column(own) { @cue(other, index) } else { none }
 }
 
-// Says whether the speaker has finished by the time that the piece `entrance` begins.
-fn Timeline.cue(self, heard: Heard, entrance: Int) -> Cue {
+// The last that the others say before a piece, if they say a whole word after the column `since`.
+fn Timeline.heard_since(self, since: Int, index: Int) -> Heard? {
+  until = @start_column(index)
+  said = @said[@spots[index].band]
+  later = said[said.partition_point(heard => @end_of(heard) <= since)..]
+  between = later[..later.partition_point(heard => @end_of(heard) <= until)].filter(heard => {
+    @script.pieces[heard.piece].actor != @script.pieces[index].actor
+  })
+
+  has_word = between.any(heard => since < @start_of(heard) and @end_of(heard) < until)
+  if has_word { @latest(between) } else { none }
+}
+
+// Cues the piece `entrance` by these words, unless their speaker then had to wait for someone else.
+fn Timeline.cue(self, words: Heard, entrance: Int) -> Cue {
+  heard = @heard_since(@end_of(words), entrance) else words
   is_unfinished = @has_more_to_say(heard) or @end_of(heard) > @start_column(entrance)
   if is_unfinished { :over(heard) } else { :after(heard) }
 }
@@ -148,14 +186,10 @@ fn Timeline.heard_before(self, speeches: [Int], limit: Spot) -> Heard? {
   }))
 }
 
-// The end of the row that finishes last. It's the listener's own only if nobody else spoke.
+// The words that end last. They're the listener's own only if nobody else spoke.
 fn Timeline.last_heard_in(self, band: Int, listener: Int) -> Heard? {
-  spoken = @bands[band].filter(row => @last_letters(row.start, row.end, band) is not none)
-  last = try spoken.max_by(row => {
-    (@script.speeches[row.speech].actor != listener, @end_column(row.end - 1), row.speech)
-  })
-
-  @last_letters(last.start, last.end, band)
+  @said[band].last_where(heard => @script.pieces[heard.piece].actor != listener)
+    else @said[band].last()
 }
 
 fn Timeline.last_letters(self, start: Int, end: Int, band: Int) -> Heard? {
@@ -171,6 +205,11 @@ fn Timeline.latest(self, candidates: [Heard]) -> Heard? {
   }
 
   candidates.max_by(heard => @end_of(heard))
+}
+
+fn Timeline.start_of(self, heard: Heard) -> Int {
+  if heard.is_lead_only { return @start_column(heard.piece) }
+  @end_column(heard.piece) - display_width(@script.pieces[heard.piece].text)
 }
 
 fn Timeline.end_of(self, heard: Heard) -> Int {

@@ -103,7 +103,10 @@ fn Sheet.letters_before(self, at: Int) -> Int? {
 
 // Of the letters that lead up to these brackets, those that end last.
 fn Sheet.last_heard_at(self, brackets: [Int]) -> List<Int> {
-  heard = brackets.filter_map(at => @letters_before(at))
+  @ending_last(brackets.filter_map(at => @letters_before(at)))
+}
+
+fn Sheet.ending_last(self, heard: [Int]) -> List<Int> {
   heard.filter(at => heard.all(other => @tokens[other].end() <= @tokens[at].end()))
 }
 
@@ -175,8 +178,7 @@ fn Sheet.cue_from_earlier_band(self, at: Int) -> Text {
   own = @tokens[at]
   last = @letters(@select((_, each) => each.band < own.band)).max_by(each => {
     heard = @tokens[each]
-    row_end = @row_of(each).map(other => @tokens[other].end()).max() else 0
-    (heard.band, heard.actor != own.actor, row_end, each)
+    (heard.band, heard.actor != own.actor, heard.end(), each)
   }) else return "at the start"
 
   "after {@quote(last)}"
@@ -184,10 +186,20 @@ fn Sheet.cue_from_earlier_band(self, at: Int) -> Text {
 
 // A cue says "over" if the speaker hasn't finished by the time of the entrance.
 fn Sheet.cues(self, heard: [Int], entrance: Int) -> List<Text> {
-  heard.map(at => {
+  heard.flat_map(at => @or_later(at, entrance)).map(at => {
     goes_on = @letters(@row_of(at)).last() != at or @tokens[at].end() > @tokens[entrance].column
     "{if goes_on { "over" } else { "after" }} {@quote(at)}"
   })
+}
+
+// A cue gives way to the others' last words, if they go on to say a whole one.
+fn Sheet.or_later(self, heard: Int, entrance: Int) -> List<Int> {
+  if not @is_word_between(heard, entrance) { return [heard] }
+
+  own = @tokens[entrance]
+  @ending_last(@letters(@select((_, each) => {
+    each.band == own.band and each.actor != own.actor and each.end() <= own.column
+  })))
 }
 
 const cue_words = 3
