@@ -107,3 +107,14 @@ test "the cue at a bracket is from whoever spoke last, even if they have no brac
   expect cues_of("C", "A: eh [a|uno dos tres|b]\nB: [a|no|b] [c|luego\nC: [c|ya")
     .all(cue => cue.starts_with("after … dos tres"))
 }
+
+test "an actor who has to wait has a cue, whatever kind of bracket holds them up" {
+  expect cues_of("B", "A: eh [p|x|q] uno dos tres [r|ya\nB: [p|ajá|q] ¿[r|Cómo?")
+    == ["over eh > [ajá", "over … dos tres > ¿[Cómo?"]
+  expect cues_of("B", "A: eh [p|uno dos tres|q]\nB: [p|No|q], claro")
+    == ["over eh > [No", "after … dos tres > ],"]
+  expect cues_of("A", "A: [o|uno [p|x\nB: [o|sí claro que sí|] [p|y")
+    == ["beginning +B > [uno", "over … que sí > [x"]
+  expect cues_of("A", "A: [o|uno|p] luego\nB: [o|x|q]|p]\nC: [o|uno dos tres|q]")
+    == ["beginning +B +C > [uno", "after … dos tres > luego"]
+}
