@@ -290,3 +290,13 @@ test "nobody else says another word between a cue and its entrance" (seed: u16) 
     )
   })
 }
+
+test "an actor who's silent while another says a word has a cue to go on" (seed: u16) {
+  check_each_token(seed, (sheet, cues, at) => {
+    if not sheet.tokens[at].is_letters() or cues[at] is not none { return true }
+
+    own = sheet.select((other, each) => each.actor == sheet.tokens[at].actor and other < at)
+    since = own.last_where(each => sheet.tokens[each].is_letters() or cues[each] is not none)
+    not sheet.is_word_between(since else return false, at)
+  })
+}
