@@ -98,29 +98,28 @@ fn Timeline.cue_for_row(self, row: Row) -> Cue {
 
 fn Timeline.cue_within_row(self, row: Row, index: Int) -> Cue? {
   piece = @script.pieces[index]
-  if piece.is_tied or piece.is_bare(:closing) { return none }
-
-  if piece.has_bracket(:opening) and piece.lead.is_empty() {
+  if piece.has_bracket(:opening) and piece.lead.is_empty() and not piece.is_tied {
     // Someone who is speaking anyway takes no cue from an actor who had stopped.
     partners = @partners(index).filter(each => @has_stopped(index) or not @has_stopped(each))
     if @heard_from(partners) is some(heard) { return @cue(heard, index) }
   }
 
-  @cue_after_wait(row, index)
+  if piece.has_letters() { @cue_after_wait(row, index) } else { none }
 }
 
-// An actor who ran out of words before an overlap's end waits for it, and comes in again. Several
-// overlaps may end in a row, and the wait can be for any of them.
+// An actor who runs out of words waits for the others, and comes in again. The cue is from those
+// who share the brackets there, if they've spoken, and several overlaps may end in a row.
 fn Timeline.cue_after_wait(self, row: Row, index: Int) -> Cue? {
-  var awaited = List<Int>()
+  own = @last_letters(row.start, index, @spots[index].band) else Heard { piece: row.start }
+  last = try @heard_since(@end_of(own), index)
+
+  var awaited: List<Int> = if @script.pieces[index].lead.is_empty() { @partners(index) } else { [] }
   for stop in reverse row.start..index {
     if not @script.pieces[stop].is_bare(:closing) { break }
     awaited.append(@partners(stop))
   }
 
-  other = try @heard_from(awaited)
-  own = @last_letters(row.start, index, @spots[index].band)?.piece else row.start
-  if @spots[other.piece].column > @end_column(own) { @cue(other, index) } else { none }
+  @cue(@heard_from(awaited) else last, index)
 }
 
 // The last that the others say before a piece, if they say a whole word after the column `since`.
@@ -132,7 +131,11 @@ fn Timeline.heard_since(self, since: Int, index: Int) -> Heard? {
     @script.pieces[heard.piece].actor != @script.pieces[index].actor
   })
 
-  has_word = between.any(heard => since < @start_of(heard) and @end_of(heard) < until)
+  // A word is whole if a space or a bracket parts it from the letters on each side.
+  piece = @script.pieces[index]
+  first_letter = if piece.bracket is not none and piece.lead.is_empty() { until + 1 } else { until }
+  has_word =
+    between.any(heard => since < @start_of(heard) < until and @end_of(heard) < first_letter)
   if has_word { @latest(between) } else { none }
 }
 

@@ -110,36 +110,38 @@ fn Sheet.ending_last(self, heard: [Int]) -> List<Int> {
   heard.filter(at => heard.all(other => @tokens[other].end() <= @tokens[at].end()))
 }
 
-// Whether a token has to have a cue, and the cues that it may have. Where NOTES.md only says that
-// columns are counted, a word that straddles the column may be taken either way.
-data Verdict { is_needed: Bool, fair: List<Text> }
+// Whether a token is the first of a word, or is the bracket just before some letters.
+fn Sheet.begins_letters(self, at: Int) -> Bool {
+  if @tokens[at].is_letters() { return @tokens[at].is_spaced }
+  @row_of(at).last() != at and @tokens[at + 1].is_letters() and not @tokens[at + 1].is_spaced
+}
 
-fn Sheet.verdict(self, at: Int) -> Verdict {
-  if @begins_row(at) { return Verdict { is_needed: true, fair: @cues_for_row(at) } }
+fn Sheet.silent_since(self, at: Int) -> Int { @letters_before(at) else @row_of(at)[0] }
+
+fn Sheet.has_waited(self, at: Int) -> Bool { @is_word_between(@silent_since(at), at) }
+
+// The cues that a token may have, of which it needs one if there are any. Where NOTES.md only says
+// that columns are counted, a word that straddles the column may be taken either way.
+fn Sheet.fair_cues(self, at: Int) -> List<Text> {
+  if @begins_row(at) { return @cues_for_row(at) }
 
   if @tokens[at].text == "[" and not @is_inside_word(at) {
     speaking = @partners(at).filter(each => @follows_stop(at) or not @follows_stop(each))
     fair = @cues(@last_heard_at(speaking), at)
-    if not fair.is_empty() { return Verdict { is_needed: true, fair } }
+    if not fair.is_empty() { return fair }
   }
 
-  if @tokens[at].text == "]" or not @follows_stop(at) {
-    return Verdict { is_needed: false, fair: [] }
-  }
+  if not @begins_letters(at) or not @has_waited(at) { return [] }
 
-  // The actor has stopped at one "]" or several, and may have had to wait there.
-  var stops = List<Int>(), next = at
-  while @follows_stop(next) {
+  // The actor may have stopped at one "]" or several.
+  var stops: List<Int> = [at], next = at
+  while not @begins_row(next) and @tokens[next - 1].text == "]" {
     next -= 1
     stops.push(next)
   }
 
-  silent_from = @tokens[@letters_before(at) else @row_of(at)[0]].end()
   heard = @last_heard_at(stops.flat_map(stop => @partners(stop)))
-  Verdict {
-    is_needed: not heard.is_empty() and heard.all(each => @tokens[each].column > silent_from + 1),
-    fair: @cues(heard.filter(each => @tokens[each].end() > silent_from), at),
-  }
+  @cues(if heard.is_empty() { [@silent_since(at)] } else { heard }, at)
 }
 
 fn Sheet.cues_for_row(self, at: Int) -> List<Text> {
@@ -254,8 +256,8 @@ fn check_each_token(seed: u16, is_right: fn(Sheet, List<Text?>, Int) -> Bool) {
 
 test "a part has a fair cue at every entrance, and nowhere else" (seed: u16) {
   check_each_token(seed, (sheet, cues, at) => {
-    verdict = sheet.verdict(at)
-    if cues[at] is some(given) { verdict.fair.has(given) } else { not verdict.is_needed }
+    fair = sheet.fair_cues(at)
+    if cues[at] is some(given) { fair.has(given) } else { fair.is_empty() }
   })
 }
 
@@ -265,11 +267,13 @@ test "a part has a fair cue at every entrance, and nowhere else" (seed: u16) {
 fn Sheet.is_word_between(self, earlier: Int, later: Int) -> Bool {
   from = @tokens[earlier]
   to = @tokens[later]
+  limit = if to.is_letters() { to.column } else { to.end() }
   @tokens.any(each => {
     each.is_letters()
       and each.actor != to.actor
       and (from.band, from.end()) < (each.band, each.column)
-      and (each.band, each.end()) < (to.band, to.column)
+      and (each.band, each.column) < (to.band, to.column)
+      and (each.band, each.end()) < (to.band, limit)
   })
 }
 
@@ -293,7 +297,7 @@ test "nobody else says another word between a cue and its entrance" (seed: u16) 
 
 test "an actor who's silent while another says a word has a cue to go on" (seed: u16) {
   check_each_token(seed, (sheet, cues, at) => {
-    if not sheet.tokens[at].is_letters() or cues[at] is not none { return true }
+    if not sheet.begins_letters(at) or cues[at] is not none { return true }
 
     own = sheet.select((other, each) => each.actor == sheet.tokens[at].actor and other < at)
     since = own.last_where(each => sheet.tokens[each].is_letters() or cues[each] is not none)
