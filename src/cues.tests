@@ -118,3 +118,11 @@ test "an actor who has to wait has a cue, whatever kind of bracket holds them up
   expect cues_of("A", "A: [o|uno|p] luego\nB: [o|x|q]|p]\nC: [o|uno dos tres|q]")
     == ["beginning +B +C > [uno", "after … dos tres > luego"]
 }
+
+test "an actor who's interrupted again has no cue, though the first overlap had no closing bracket" {
+  expect cues_of("A", "A: uno [p|dos tres cuatro [q|cinco\nB: [p|ajá [q|sí") == ["beginning > uno"]
+}
+
+test "an actor who has only a closing bracket left doesn't come in again" {
+  expect cues_of("A", "A: [p|uno|q]\nB: [p|x\nC: calma\nB: [q|y") == ["beginning +B > [uno"]
+}
