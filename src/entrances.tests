@@ -304,3 +304,22 @@ test "an actor who's silent while another says a word has a cue to go on" (seed:
     not sheet.is_word_between(since else return false, at)
   })
 }
+
+// Whether the actor says anything from here to the end of the row.
+fn Sheet.speaks_from(self, at: Int) -> Bool { @letters(@row_of(at)).any(each => each >= at) }
+
+test "a cue within a speech has words to bring in, and isn't from before the last ones" (
+  seed: u16,
+) {
+  check_each_token(seed, (sheet, cues, at) => {
+    cue = cues[at] else return true
+    own = sheet.tokens[at]
+    if sheet.begins_row(at) { return own.row == own.speech or sheet.speaks_from(at) }
+
+    last_word = sheet.letters_before(at) else return true
+    sheet.letters(sheet.select((_, each) => each.band == own.band)).any(each => {
+      sheet.tokens[each].end() >= sheet.tokens[last_word].column
+        and cue.ends_with(" {sheet.quote(each)}")
+    })
+  })
+}
