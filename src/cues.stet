@@ -26,6 +26,9 @@ pub fn entrances(script: Script) -> List<List<Entrance>> {
   var by_speech = List.filled(script.speeches.size, List<Entrance>())
   for band in timeline.bands {
     for row in band {
+      is_continued = row.start > script.speeches[row.speech].start
+      if is_continued and not timeline.speaks_from(row.start) { continue }
+
       by_speech[row.speech].push(timeline.entrance(row))
       for piece in row.start + 1..row.end {
         cue = timeline.cue_within_row(row, piece) else continue
@@ -99,8 +102,9 @@ fn Timeline.cue_for_row(self, row: Row) -> Cue {
 fn Timeline.cue_within_row(self, row: Row, index: Int) -> Cue? {
   piece = @script.pieces[index]
   if piece.has_bracket(:opening) and piece.lead.is_empty() and not piece.is_tied {
-    // Someone who is speaking anyway takes no cue from an actor who had stopped.
-    partners = @partners(index).filter(each => @has_stopped(index) or not @has_stopped(each))
+    // Someone who is speaking anyway takes no cue from an actor who had stopped or fallen silent.
+    own = @activity_before(index)
+    partners = @partners(index).filter(each => Int(@activity_before(each)) >= Int(own))
     if @heard_from(partners) is some(heard) { return @cue(heard, index) }
   }
 
@@ -148,18 +152,34 @@ fn Timeline.cue(self, words: Heard, entrance: Int) -> Cue {
 
 // Whether more letters follow in the same row.
 fn Timeline.has_more_to_say(self, heard: Heard) -> Bool {
-  if heard.is_lead_only and not @script.pieces[heard.piece].text.is_empty() { return true }
-
-  rest = @script.pieces[heard.piece + 1..@script.speech_of(heard.piece).end]
-  offset = rest.find_where(piece => piece.has_letters()) else return false
-  @spots[heard.piece + 1 + offset].band == @spots[heard.piece].band
+  (heard.is_lead_only and not @script.pieces[heard.piece].text.is_empty())
+    or @has_letters_after(heard.piece)
 }
 
-// Whether an actor has said nothing between a "]" and this piece's bracket.
-fn Timeline.has_stopped(self, index: Int) -> Bool {
+// Whether this piece or a later one in its row has letters.
+fn Timeline.speaks_from(self, index: Int) -> Bool {
+  @script.pieces[index].has_letters() or @has_letters_after(index)
+}
+
+fn Timeline.has_letters_after(self, index: Int) -> Bool {
+  rest = @script.pieces[index + 1..@script.speech_of(index).end]
+  offset = rest.find_where(piece => piece.has_letters()) else return false
+  @spots[index + 1 + offset].band == @spots[index].band
+}
+
+// What an actor is doing on reaching a bracket, from the least to the most.
+type Activity =
+  | silent   // has said nothing yet in this row, or has had to wait
+  | stopped  // has just come to a "]"
+  | speaking
+
+fn Timeline.activity_before(self, index: Int) -> Activity {
+  own = @heard_at_bracket(index) else return :silent
+  if @heard_since(@end_of(own), index) is not none { return :silent }
+
   piece = @script.pieces[index]
-  if index == @script.speech_of(index).start or piece.is_tied { return false }
-  piece.lead.is_empty() and @script.pieces[index - 1].is_bare(:closing)
+  is_in_word = piece.is_tied or not piece.lead.is_empty()
+  if not is_in_word and @script.pieces[index - 1].is_bare(:closing) { :stopped } else { :speaking }
 }
 
 // The other pieces at this one's meeting point.

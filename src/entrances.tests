@@ -120,13 +120,19 @@ fn Sheet.silent_since(self, at: Int) -> Int { @letters_before(at) else @row_of(a
 
 fn Sheet.has_waited(self, at: Int) -> Bool { @is_word_between(@silent_since(at), at) }
 
+fn Sheet.is_silent(self, at: Int) -> Bool { @letters_before(at) is none or @has_waited(at) }
+
 // The cues that a token may have, of which it needs one if there are any. Where NOTES.md only says
 // that columns are counted, a word that straddles the column may be taken either way.
 fn Sheet.fair_cues(self, at: Int) -> List<Text> {
+  if @tokens[at].row != @tokens[at].speech and @letters(@row_of(at)).is_empty() { return [] }
   if @begins_row(at) { return @cues_for_row(at) }
 
   if @tokens[at].text == "[" and not @is_inside_word(at) {
-    speaking = @partners(at).filter(each => @follows_stop(at) or not @follows_stop(each))
+    speaking = @partners(at).filter(each => {
+      @is_silent(at) or (not @is_silent(each) and (@follows_stop(at) or not @follows_stop(each)))
+    })
+
     fair = @cues(@last_heard_at(speaking), at)
     if not fair.is_empty() { return fair }
   }
