@@ -126,3 +126,14 @@ test "an actor who's interrupted again has no cue, though the first overlap had 
 test "an actor who has only a closing bracket left doesn't come in again" {
   expect cues_of("A", "A: [p|uno|q]\nB: [p|x\nC: calma\nB: [q|y") == ["beginning +B > [uno"]
 }
+
+test "actors who come in together are told so, though one has spoken before" {
+  text = "A: uno [p|dos|q] tres [r|cuatro\nB: [p|ajá|q] [r|sí\nC: [r|ya"
+  expect cues_of("B", text) == ["over uno > [ajá", "over … dos tres +C > [sí"]
+  expect cues_of("C", text) == ["over … dos tres +B > [ya"]
+}
+
+test "nobody comes in with an actor who has nothing more to say" {
+  expect cues_of("B", "A: [p|uno|q]\nB: [p|x\nC: calma\nB: [q|y")
+    == ["beginning +A > [x", "after calma > [y"]
+}
