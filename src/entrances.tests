@@ -151,11 +151,21 @@ fn Sheet.fair_cues(self, at: Int) -> List<Text> {
 }
 
 fn Sheet.cues_for_row(self, at: Int) -> List<Text> {
-  joining = @partners(at).filter(each => @letters_before(each) is none)
-  company = joining.map(each => names[@tokens[each].actor]).join(" and ")
   fixed = @cues(@last_heard_at(@partners(at)), at)
-  cues = if fixed.is_empty() { @cues_by_column(at) } else { fixed }
-  cues.map(cue => if joining.is_empty() { cue } else { "with {company}, {cue}" })
+  if fixed.is_empty() { @cues_by_column(at) } else { fixed }
+}
+
+// How a cue names the others who break a silence at its bracket, or at a "]" just before its word.
+fn Sheet.company(self, at: Int) -> Text {
+  own = @tokens[at]
+  is_after_stop = own.is_letters() and @follows_stop(at) and @tokens[at - 1].end() + 1 == own.column
+  joining = @partners(if is_after_stop { at - 1 } else { at }).filter(each => {
+    next = @row_of(each).first_where(other => other >= each and @begins_letters(other))
+    @is_silent(each) and next is some(word) and not @is_word_between(each, word)
+  })
+
+  listed = joining.map(each => names[@tokens[each].actor]).join(" and ")
+  if joining.is_empty() { "" } else { "with {listed}, " }
 }
 
 // The latest words to the left, first in the speeches that this one meets and then in any.
@@ -262,7 +272,7 @@ fn check_each_token(seed: u16, is_right: fn(Sheet, List<Text?>, Int) -> Bool) {
 
 test "a part has a fair cue at every entrance, and nowhere else" (seed: u16) {
   check_each_token(seed, (sheet, cues, at) => {
-    fair = sheet.fair_cues(at)
+    fair = sheet.fair_cues(at).map(cue => sheet.company(at) + cue)
     if cues[at] is some(given) { fair.has(given) } else { fair.is_empty() }
   })
 }
