@@ -27,12 +27,12 @@ pub fn entrances(script: Script) -> List<List<Entrance>> {
   for band in timeline.bands {
     for row in band {
       is_continued = row.start > script.speeches[row.speech].start
-      if is_continued and not timeline.speaks_from(row.start) { continue }
+      if is_continued and timeline.next_letters(row.start) is none { continue }
 
-      by_speech[row.speech].push(timeline.entrance(row))
+      by_speech[row.speech].push(timeline.entrance(row, row.start, timeline.cue_for_row(row)))
       for piece in row.start + 1..row.end {
         cue = timeline.cue_within_row(row, piece) else continue
-        by_speech[row.speech].push(Entrance { piece, cue })
+        by_speech[row.speech].push(timeline.entrance(row, piece, cue))
       }
     }
   }
@@ -66,16 +66,28 @@ fn said_in(script: Script, row: Row) -> List<Heard> {
   said
 }
 
-fn Timeline.entrance(self, row: Row) -> Entrance {
-  piece = row.start
+fn Timeline.entrance(self, row: Row, index: Int, cue: Cue) -> Entrance {
+  joining = @partners_on_entering(row, index).filter(partner => @comes_in_at(partner))
+  Entrance { piece: index, cue, together_with: joining.map(each => @script.pieces[each].actor) }
+}
 
-  // An actor who begins with a lead is already speaking when the others come in at its bracket.
-  joining = @partners(piece).filter(partner => {
-    @script.pieces[piece].lead.is_empty() and @heard_at_bracket(partner) is none
-  })
+// The other brackets at the moment when a piece begins: at its own, or at a "]" just before it. An
+// actor who begins with a lead is already speaking when the others come in at its bracket.
+fn Timeline.partners_on_entering(self, row: Row, index: Int) -> List<Int> {
+  piece = @script.pieces[index]
+  if piece.bracket is not none and piece.lead.is_empty() { return @partners(index) }
 
-  together_with = joining.map(partner => @script.pieces[partner].actor)
-  Entrance { piece, cue: @cue_for_row(row), together_with }
+  is_after_stop = index > row.start
+    and @script.pieces[index - 1].is_bare(:closing)
+    and @start_column(index) == @end_column(index - 1) + 1
+  if is_after_stop { @partners(index - 1) } else { [] }
+}
+
+// Whether an actor breaks a silence at this piece's bracket, with no more waiting.
+fn Timeline.comes_in_at(self, index: Int) -> Bool {
+  @activity_before(index) == :silent
+    and @next_letters(index) is some(next)
+    and @heard_since(@end_column(index), next) is none
 }
 
 fn Timeline.cue_for_row(self, row: Row) -> Cue {
@@ -153,18 +165,18 @@ fn Timeline.cue(self, words: Heard, entrance: Int) -> Cue {
 // Whether more letters follow in the same row.
 fn Timeline.has_more_to_say(self, heard: Heard) -> Bool {
   (heard.is_lead_only and not @script.pieces[heard.piece].text.is_empty())
-    or @has_letters_after(heard.piece)
+    or @letters_after(heard.piece) is not none
 }
 
-// Whether this piece or a later one in its row has letters.
-fn Timeline.speaks_from(self, index: Int) -> Bool {
-  @script.pieces[index].has_letters() or @has_letters_after(index)
+// The first piece that has letters, from this one to the end of its row.
+fn Timeline.next_letters(self, index: Int) -> Int? {
+  if @script.pieces[index].has_letters() { index } else { @letters_after(index) }
 }
 
-fn Timeline.has_letters_after(self, index: Int) -> Bool {
+fn Timeline.letters_after(self, index: Int) -> Int? {
   rest = @script.pieces[index + 1..@script.speech_of(index).end]
-  offset = rest.find_where(piece => piece.has_letters()) else return false
-  @spots[index + 1 + offset].band == @spots[index].band
+  next = index + 1 + try rest.find_where(piece => piece.has_letters())
+  if @spots[next].band == @spots[index].band { next } else { none }
 }
 
 // What an actor is doing on reaching a bracket, from the least to the most.
