@@ -4,9 +4,12 @@
 SPEC.md shows no script, so both notations in README.md are our own. Try them on the studio's files.
 
 - **Does the studio line up closing brackets too?** We accept both habits: a `]` that lines up with nothing is kept, and meets nobody. So a `]` that an earlier edit knocked out of line isn't refused, though a `[` is.
-- **Does it use square brackets for anything else,** as in `[risas]`? We assume not. Directions go in parentheses, and headings and timecodes on lines that begin with `#`.
+- **Does it use square brackets for anything else,** as in `[risas]`? We assume not. Directions go in parentheses, and headings and timecodes on lines that begin with `#`. A `[risas]` is refused, unless it happens to line up with another bracket, and then it's read as an overlap.
 - **Is a block a run of lines between blank lines?** We assume so. In a script with no blank lines, unrelated brackets that happen to share a column are read as one moment.
-- **Is it an impossible order to list two actors' speeches out of turn?** We assume not. Only each actor's own order is binding, and the meeting points may move a speech ahead of another actor's that's listed above it.
+- **Is it an impossible order to list two actors' speeches out of turn?** We assume not. Only each actor's own order is binding, and the meeting points may move a speech ahead of another actor's that's listed above it, even an answer ahead of its question.
+- **Is `ANA (OFF):` the same actor as `ANA:`?** We assume not, so `parts --actor ana` leaves those speeches out, and their order among her others isn't checked. The alternative is to ignore a direction in a name.
+- **Is punctuation beside a bracket part of the word?** We assume so. The bracket in `¿[Cómo?` or `[No], claro` is then inside a word, so a cue can end with `¿-`, and padding is dots. And `[No   ], claro` is read as `No , claro`. The alternative is to move the punctuation inside the bracket.
+- **Can a heading or a timecode fall in the middle of a speech?** We assume not. A note above a `NAME+:` line moves down to the next new speech, so the continued words stay under the earlier heading. The alternative is to let a note divide the speech.
 
 ## Rules that must always hold
 1. Brackets that mark the same moment share a column in the same block, and no other brackets do.
@@ -23,7 +26,10 @@ SPEC.md shows no script, so both notations in README.md are our own. Try them on
 - A run of spaces becomes one, and spaces just inside a bracket move outside it. A no-break space is part of its word.
 - A word is broken across lines only at its second or a later bracket, and the line then ends with `·`. A part breaks one only for a cue. A word, a name or a note that's too wide is printed whole, with a warning on standard error and exit code 0.
 - A speech that meets nobody gets a block to itself. If it's listed in the middle of an overlap, the others wait for it at their next meeting point with a later speech.
-- An entrance is the start of a speech, a `[` at which another actor is already speaking, or going on after a wait for someone else. An actor who is interrupted makes no entrance there: that's so at a bracket inside their word, and at one where the others had all stopped at a `]` and they hadn't.
-- At a bracket, the cue is the words that lead up to it, from whoever spoke last. Where no bracket fixes the moment, the cue is chosen by counting columns, and so is whether an actor had to wait at a `]`.
-- A speech that follows an overlap is cued by whichever other actor finishes last. An actor who speaks twice running is cued by their own words.
+- A speech that begins before one listed above it has that one's notes printed above it too, and keeps them when the page is read back.
+- An actor waits if they're silent while somebody else says a whole word, going by the columns of a page with no right edge.
+- An entrance is the start of a speech, a `[` at which another actor is already speaking, or going on after a wait, even in the middle of a word. An actor who is interrupted and hasn't had to wait makes no entrance there: that's so at a bracket inside their word, and at one where the others were all silent, or had stopped at a `]` when they hadn't.
+- At a bracket, the cue is the words that lead up to it, from whoever spoke last. Where no bracket fixes the moment, the cue is chosen by counting columns. Either way, if the others say another whole word before the entrance, their last words are the cue.
+- `with` names those who break a silence at the entrance's own bracket, or at the `]` just before its first word.
+- A speech that follows an overlap is cued by whichever other actor's words end last, wherever the closing brackets are. An actor who speaks twice running is cued by their own words.
 - A part shows only the nearest notes above each of its speeches.

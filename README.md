@@ -93,21 +93,25 @@ Every proof starts from the script as it was read, so none covers the reading of
 
 **Checked on every run.** If one of these checks fails, the program stops with exit code 101 and prints no script.
 - `align` and `parts` check the positions that they've worked out. The check is proved to pass exactly when each actor's words go in order, from left to right and then down, and two brackets have the same column in the same group of lines just when they mark the same moment.
-- `align` then proofreads its finished text. Each actor's words have to be there in order, under that actor's name, with nothing added but notes. The brackets' columns and blocks are measured from the text, and have to pass the same proved check. The code that finds the words and measures the columns is only tested.
+- `align` then proofreads its finished text. Each actor's words have to be there in order, under that actor's name, with nothing added but notes. The brackets' columns and blocks are measured from the text, and have to pass the same proved check. The code that finds the words and measures the columns is only tested. It doesn't check the notes, the indentation or the width.
 - `parts` checks that a speech's entrances divide up the whole speech.
 - The brackets blamed for an impossible order are checked before they're named. If they pass, it's proved that no positions could keep the rules, so a possible order is never called impossible.
+
+None of these looks at the order of different actors' speeches where no bracket ties them, or at the text that `unalign` and `parts` print.
 
 **Proved outright.**
 - Positions that pass are gathered into rows and blocks that leave out no word, keep each actor's order, and put two brackets in one block and column just when they mark the same moment. That stops short of turning the rows into text.
 - Shortening a circle of meeting points leaves a circle, in which no actor appears twice. Finding the circle, and wording the refusal, are only tested.
-- Of the words that could cue an entrance during an overlap, those chosen end last. Finding the candidates, and where each ends, is only tested.
+- When a cue is picked from a list of candidates during an overlap, it's one that ends last. That doesn't make it the right cue: which words are in the list, and where each ends, are only tested.
 
 **Only tested,** on examples and on random scripts against plain models. The scripts have combining accents, wide and invisible characters, notes and lone brackets.
 - The checks above never fail, so each script is either set or refused.
 - Both notations are read rightly, including random pages with tabs, uneven margins and continued lines.
 - A page reads back with the same words, notes and overlaps.
 - A refusal gives the right actors, points, lines and columns.
+- Speeches are heard in the order that they're listed, unless an overlap spans them, and nobody talks over one that meets nobody.
 - No line of a page or a part is too wide, unless it can't be broken.
 - A part has its actor's words, and the right cue at each entrance. Where a cue is chosen by counting columns, the model accepts either reading of a word that straddles the column.
+- Nobody else says a whole word between a cue and its entrance, and an actor who's silent for another's whole word has a cue to go on.
 
 Widths come from Stet's Unicode tables. An editor or a font that draws a character at another width will show the brackets out of line.
