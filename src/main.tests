@@ -90,3 +90,107 @@ test "the warning counts columns, in notes and in parts too" with scenarios {
     expect run_command("parts -w 8", input: "A: nunca").stderr == warning
   })
 }
+
+test "an actor's part has her speeches under every direction" with scenarios {
+  input = """
+    ANA: Hola, Luis.
+    LUIS: ¿Dónde estás?
+    ANA (OFF): En la [a|cocina.
+    LUIS: [a|Ya voy para allá.
+    ANA: Aquí.
+    """
+
+  stdout = """
+    == ANA ==
+
+    > at the start
+        Hola, Luis.
+
+    > after LUIS: ¿Dónde estás?
+        (OFF) En la [cocina.
+
+    > after LUIS: Ya voy para allá.
+        Aquí.
+
+    """
+
+  with_tool(() => {
+    expect run_command("parts --actor ana", input: input) == CommandResult { stdout }
+    expect run_command("parts --actor \"ana (off)\"", input: input) == CommandResult { stdout }
+  })
+}
+
+test "a direction doesn't free a speech from its actor's order" with scenarios {
+  input = "ANA: Uno [a|dos\nANA (OFF): tres [b|cuatro\nLUIS: [b|x y [a|z\n"
+  stderr = """
+    <stdin>:1:10: these meeting points demand an impossible order:
+      ANA reaches "a" (line 1, column 10) before "b" (line 2, column 17)
+      LUIS reaches "b" (line 3, column 7) before "a" (line 3, column 14)
+
+    """
+
+  with_tool(() => {
+    expect run_command("align", input: input) == CommandResult { exit_code: 1, stderr }
+  })
+}
+
+test "a page labels a speech with its actor's first spelling and its direction" with scenarios {
+  input = """
+    ANA: Hola.
+    ana(OFF): Yo nunca dije que [a|fuera tu culpa, Luis.|b]
+    LUIS: [a|¡Claro que sí lo dijiste!|b]
+    """
+
+  stdout = """
+    ANA:        Hola.
+
+    ANA (OFF):  Yo nunca dije que [fuera tu
+    LUIS:                         [¡Claro que sí
+
+    ANA (OFF)+: culpa, Luis.]
+    LUIS+:      lo dijiste! ]
+
+    """
+
+  with_tool(() => {
+    expect run_command("align --width 44", input: input) == CommandResult { stdout }
+  })
+}
+
+test "a speech is continued with its own direction, or with none" with scenarios {
+  input = """
+    ANA (OFF):  Estoy en [la
+    LUIS:                [¿Dónde
+
+    ANA+:       cocina.
+    LUIS+:      estás?
+
+    Ana (off)+: Ven.
+
+    Ana:        Aquí.
+
+    (TODOS):    ¡Sorpresa!
+    """
+
+  stdout = """
+    ANA (OFF): Estoy en [m1|la cocina. Ven.
+    LUIS: [m1|¿Dónde estás?
+
+    ANA: Aquí.
+
+    (TODOS): ¡Sorpresa!
+
+    """
+
+  with_tool(() => {
+    expect run_command("unalign", input: input) == CommandResult { stdout }
+  })
+}
+
+test "a speech isn't continued with another direction" with scenarios {
+  input = "ANA (OFF):  Ya voy.\n\nANA:        Aquí estoy,\n\nANA (OFF)+: Luis.\n"
+  stderr = "<stdin>:5:1: ANA's latest speech, on line 3, doesn't have the direction (OFF)\n"
+  with_tool(() => {
+    expect run_command("unalign", input: input) == CommandResult { exit_code: 1, stderr }
+  })
+}
