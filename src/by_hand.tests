@@ -6,7 +6,8 @@ import ./editable
 import ./model { check_page, speeches_by_actor }
 import ./page
 import ./samples {
-  Item, Place, Turn, Width, can_be_performed, columns, names, notes, syllables, typed,
+  Item, Place, Turn, Width, can_be_performed, columns, names, notes, random_direction, syllables,
+  typed,
 }
 
 // Other ways to type each of `names`, for after its first time.
@@ -14,7 +15,7 @@ const spellings: List<Text> = ["Ana", "n\u{303}u", "Tía  Lola", "d ", "山田�
 
 // How many columns are filled before a bracket. Every block has the same ones, and some are at tab
 // stops.
-const stops: List<Int> = [24, 32, 33, 41, 48, 59]
+const stops: List<Int> = [40, 48, 49, 57, 64, 75]
 
 // Types a page, and records the script that it's meant to be.
 type Typist {
@@ -24,6 +25,7 @@ type Typist {
   places: List<Place> = [],
   strays: List<Place> = [],  // each "[" that lines up with nothing
   heading: List<Text> = [],  // the notes that await a speech
+  has_direction_above: Bool = false,
 }
 
 fn typed_by_hand(seed: u32) -> Typist {
@@ -79,7 +81,10 @@ fn Typist.add_block(edit self, block: Int) {
 fn Typist.begin_line(edit self, actor: Int, is_below_own: Bool) -> Int {
   latest = @turns.find_last_where(turn => turn.actor == actor)
   if is_below_own and latest is some(turn) and @rng.below(3) > 0 {
-    @lines.push(@one_of(["\t\t", "\t  \t ", "              ", "                   "]))
+    past_direction = if @has_direction_above { "\t\t" } else { "" }
+    @lines.push(
+      past_direction + @one_of(["\t\t", "\t  \t ", "              ", "                   "])
+    )
     return turn
   }
 
@@ -93,13 +98,21 @@ fn Typist.begin_line(edit self, actor: Int, is_below_own: Bool) -> Int {
   name = if latest is none or @rng.below(2) == 0 { names[actor] } else { spellings[actor] }
   gap = @one_of(["", " ", "   ", "\t"])
   if latest is some(turn) and @rng.below(2) == 0 {
-    @lines.push("{indent}{name}+:{gap}")
+    repeated: Text? = if @rng.below(2) == 0 { @turns[turn].direction?.lower_ascii() } else { none }
+    @lines.push("{indent}{name}{@typed_direction(repeated)}+:{gap}")
     return turn
   }
 
-  @lines.push("{indent}{name}:{gap}")
-  @turns.push(Turn { actor, items: [], notes: replace(edit @heading, []) })
+  direction = random_direction(edit @rng)
+  @lines.push("{indent}{name}{@typed_direction(direction)}:{gap}")
+  @turns.push(Turn { actor, direction, items: [], notes: replace(edit @heading, []) })
   @turns.size - 1
+}
+
+fn Typist.typed_direction(edit self, direction: Text?) -> Text {
+  @has_direction_above = direction is not none
+  text = direction else return ""
+  @one_of(["", " ", "  "]) + text.replace(" ", @one_of([" ", "  "]))
 }
 
 // Types a few words, and pads the rest with spaces and tabs, or with dots after a word.

@@ -3,7 +3,7 @@
 import ./editable
 import ./page
 import ./parts
-import ./samples { columns, each_possible_script, names, typed }
+import ./samples { columns, each_possible_script, names, typed, without_directions }
 
 // A bracket or a run of letters.
 data Token {
@@ -51,7 +51,7 @@ fn Sheet.new(printed: Str) -> Sheet {
 
     label = if line.starts_with(" ") { "" } else { line[..line.find_or_end(':') + 1] }
     if names.find_where(name => label.starts_with(name)) is some(named) { actor = named }
-    if label == "{names[actor]}:" { speeches[actor] = row }
+    if not label.is_empty() and not label.ends_with("+:") { speeches[actor] = row }
     for index, token in tokens_in(line, label.size) {
       if if index == 0 { not is_mid_word[actor] } else { token.is_spaced } { words[actor] += 1 }
       tokens.push(Token { ..token, actor, speech: speeches[actor], row, band, word: words[actor] })
@@ -235,7 +235,7 @@ fn Sheet.quote(self, last: Int) -> Text {
 // Each token of a part, with the cue that's just above it.
 fn cued_tokens(part: Str) -> List<(Text, Text?)> {
   var tokens = List<(Text, Text?)>(), cue: Text? = none
-  for line in part.lines() {
+  for line in without_directions(part).lines() {
     if line.strip_prefix("> ") is some(text) {
       expect cue is none
       cue = text

@@ -5,14 +5,12 @@ import ./editable
 import ./page
 import ./parts
 import ./samples {
-  Turn, Width, can_be_performed, columns, each_possible_script, items_of, names, point_of,
-  points_of, random_turns, typed, without_brackets, words_of,
+  Turn, Width, can_be_performed, columns, each_possible_script, items_of, margin_of, names,
+  point_of, points_of, random_turns, typed, without_brackets, without_directions, words_of,
 }
 
 // What one actor sees on the page. A place is a bracket's block and column.
 data Seen { words: Text = "", sides: Text = "", places: List<(Int, Int)> = [] }
-
-const margin = 11  // "TÍA LOLA+: "
 
 fn seen_by(name: Str, printed: Str) -> Seen {
   var seen = Seen {}, block = 0, is_mine = false
@@ -20,10 +18,7 @@ fn seen_by(name: Str, printed: Str) -> Seen {
     if line.is_empty() { block += 1 }
     if line.starts_with("#") { continue }
     is_named = not line.starts_with(" ")
-    if is_named {
-      is_mine = line.starts_with("{name}:") or line.starts_with("{name}+:")
-    }
-
+    if is_named { is_mine = line.starts_with(name) }
     if not is_mine { continue }
 
     for at, byte in line.bytes {
@@ -43,7 +38,24 @@ fn seen_by(name: Str, printed: Str) -> Seen {
   seen
 }
 
+// Each of an actor's lines has the label of the speech that it begins or continues.
+fn check_labels(turns: [Turn], printed: Str) {
+  for actor, name in names {
+    own = turns.filter(turn => turn.actor == actor)
+    var begun = 0
+    for line in printed.lines().filter(line => line.starts_with(name)) {
+      label = line.cut(':').0
+      if not label.ends_with("+") { begun += 1 }
+      expect label.trim_suffix("+") == own[begun - 1].label()
+    }
+
+    expect begun == own.size
+  }
+}
+
 pub fn check_page(turns: [Turn], printed: Str) {
+  check_labels(turns, printed)
+
   var brackets = List<(Int, (Int, Int))>()
   for actor, name in names {
     seen = seen_by(name, printed)
@@ -69,7 +81,7 @@ fn check_notes(turns: [Turn], printed: Str) {
   var searched = List.filled(names.size, 0), due = 0
   for turn in turns {
     from = searched[turn.actor]
-    below = lines[from..].find_where(line => line.starts_with("{names[turn.actor]}:"))
+    below = lines[from..].find_where(line => line.starts_with("{turn.label()}:"))
       else panic("each speech begins with its actor's name")
     searched[turn.actor] = from + below + 1
     due += turn.notes.size
@@ -119,15 +131,16 @@ test "a page reads back, and can be set at another width" (seed: u16, first: Wid
   each_possible_script(seed, turns => {
     read_back = editable.write(aligned.parse(page.write(editable.parse(typed(turns)), first)))
     expect speeches_by_actor(read_back) == speeches_by_actor(typed(turns))
+    check_labels(turns, read_back)
     expect notes_in(read_back.lines()) == turns.flat_map(turn => turn.notes)
     check_page(turns, page.write(editable.parse(read_back), second))
   })
 }
 
 test "no line is too wide for a page that has room for any bracket" (seed: u16, extra: Width) {
-  // The most that one point needs is 5 letters, a bracket, 7 letters and one more bracket.
-  width = margin + 13 + extra
   each_possible_script(seed, turns => {
+    // The most that one point needs is 5 letters, a bracket, 7 letters and one more bracket.
+    width = margin_of(turns) + 13 + extra
     expect page.write(editable.parse(typed(turns)), width)
       .lines()
       .all(line => columns(line) <= width)
@@ -140,7 +153,7 @@ test "a part has its actor's words, with a true cue above each speech" (seed: u1
     for index, name in script.actors {
       actor = actor_named(name)
       printed = parts.write(script, [index], parts.Style { width: 1000, cue_words: 3 })
-      spoken = printed.lines().filter(line => line.starts_with(" ")).join(" ")
+      spoken = without_directions(printed).lines().filter(line => line.starts_with(" ")).join(" ")
       expect without_brackets(spoken.replace("·     ", "")) == words_of(turns, actor)
       expect printed.count("\n\n") == turns.count(turn => turn.actor == actor)
       headings = headings_of(turns, actor)
@@ -151,6 +164,24 @@ test "a part has its actor's words, with a true cue above each speech" (seed: u1
       for line in printed.lines() {
         if line.starts_with(">") and not line.ends_with("at the start") { check_cue(turns, line) }
       }
+    }
+  })
+}
+
+test "a direction stands before its speech's first words, and changes nothing else" (seed: u16) {
+  style = parts.Style { width: 1000, cue_words: 3 }
+  each_possible_script(seed, turns => {
+    directed = editable.parse(typed(turns))
+    plain = editable.parse(typed(turns.map(turn => Turn { ..turn, direction: none })))
+    for index, name in plain.actors {
+      var paragraphs = parts.write(plain, [index], style).split_text("\n\n").map(each => "{each}")
+      for speech, turn in turns.filter(turn => names[turn.actor] == name) {
+        direction = turn.direction else continue
+        (cue, some(words)) = paragraphs[speech + 1].cut_text("\n    ") else panic("it has words")
+        paragraphs[speech + 1] = "{cue}\n    {direction} {words}"
+      }
+
+      expect parts.write(directed, [index], style) == paragraphs.join("\n\n")
     }
   })
 }
@@ -189,6 +220,8 @@ const damage: List<Text> = [
   ":",
   "+",
   "#",
+  "(",
+  ")",
   " ",
   "\t",
   "\n",

@@ -4,11 +4,21 @@ import random
 
 // A bracket holds its point's number. A lone one is a "]" whose point nobody else has.
 pub type Item = letters(Text) | space | opening(Int) | closing(Int) | lone(Int)
-pub data Turn { actor: Int, items: List<Item>, notes: List<Text> = [] }
+pub data Turn { actor: Int, direction: Text? = none, items: List<Item>, notes: List<Text> = [] }
+
+pub fn Turn.label(self) -> Text {
+  if @direction is some(direction) { "{names[@actor]} {direction}" } else { names[@actor] }
+}
 
 pub type Width = Int where 1 <= it <= 100
 
 pub const names: List<Text> = ["ANA", "ÑU", "TI\u{301}A LOLA", "D", "山田太郎"]
+
+pub const directions: List<Text> = ["(OFF)", "(ri\u{301}e)", "(y (漢) z)"]
+
+pub fn random_direction(edit rng: random.Rng) -> Text? {
+  if rng.below(4) == 0 { directions[rng.below(directions.size)] } else { none }
+}
 
 // None is wider than 5 columns.
 pub const syllables: List<Text> = [
@@ -56,7 +66,7 @@ pub fn random_turns(seed: u32) -> List<Turn> {
 
     while rng.below(5) == 0 { heading.push(notes[rng.below(notes.size)]) }
     if rng.below(10) > 0 { actor = (actor + 1 + rng.below(names.size - 1)) % names.size }
-    turns.push(Turn { actor, items, notes: heading })
+    turns.push(Turn { actor, direction: random_direction(edit rng), items, notes: heading })
   }
 
   shared = rng.below(8)
@@ -92,10 +102,14 @@ pub fn typed(turns: [Turn]) -> Text {
   var text = ""
   for turn in turns {
     for note in turn.notes { text.add("{note}\n") }
-    text.add("{names[turn.actor]}: {turn.items.map(spelled).join("")}\n")
+    text.add("{turn.label()}: {turn.items.map(spelled).join("")}\n")
   }
 
   text
+}
+
+pub fn margin_of(turns: [Turn]) -> Int {
+  turns.map(turn => columns("{turn.label()}+: ")).max() else panic("someone speaks")
 }
 
 // Where a bracket was typed. Lines and columns count from 1.
@@ -105,7 +119,7 @@ pub fn places_in(turns: [Turn]) -> List<Place> {
   var places = List<Place>(), line = 0
   for turn in turns {
     line += turn.notes.size + 1
-    var filled = columns("{names[turn.actor]}: ")
+    var filled = columns("{turn.label()}: ")
     for item in turn.items {
       width = columns(spelled(item))
       if point_of(item) is some(point) {
@@ -154,6 +168,12 @@ pub fn words_of(turns: [Turn], actor: Int) -> Text {
 
 pub fn without_brackets(text: Str) -> Text {
   text.replace("[", "").replace("]", "").words().list().join(" ")
+}
+
+pub fn without_directions(part: Str) -> Text {
+  var text: Text = part
+  for direction in directions { text = text.replace("    {direction} ", "    ") }
+  text
 }
 
 // Rehearses the script. A point passes once everyone who has it is waiting there.

@@ -2,7 +2,7 @@
 import ./editable
 import ./page
 import ./parts
-import ./samples { Turn, Width, columns, each_possible_script, names, typed }
+import ./samples { Width, columns, each_possible_script, margin_of, typed }
 
 type Narrow = Int where 1 <= it <= 30
 
@@ -16,10 +16,6 @@ test "a page's line is too wide only if it can't be broken or moved" (seed: u16,
       }
     }
   })
-}
-
-fn margin_of(turns: [Turn]) -> Int {
-  turns.map(turn => columns("{names[turn.actor]}+: ")).max() else panic("someone speaks")
 }
 
 // The line has one word, or one bracket's share of a word. That's at the margin, unless its bracket
