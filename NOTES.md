@@ -7,7 +7,6 @@ SPEC.md shows no script, so both notations in README.md are our own. Try them on
 - **Does it use square brackets for anything else,** as in `[risas]`? We assume not. Directions go in parentheses, and headings and timecodes on lines that begin with `#`. A `[risas]` is refused, unless it happens to line up with another bracket, and then it's read as an overlap.
 - **Is a block a run of lines between blank lines?** We assume so. In a script with no blank lines, unrelated brackets that happen to share a column are read as one moment.
 - **Is it an impossible order to list two actors' speeches out of turn?** We assume not. Only each actor's own order is binding, and the meeting points may move a speech ahead of another actor's that's listed above it, even an answer ahead of its question.
-- **Is `ANA (OFF):` the same actor as `ANA:`?** We assume not, so `parts --actor ana` leaves those speeches out, and their order among her others isn't checked. The alternative is to ignore a direction in a name.
 - **Is punctuation beside a bracket part of the word?** We assume so. The bracket in `¿[Cómo?` or `[No], claro` is then inside a word, so a cue can end with `¿-`, and padding is dots. And `[No   ], claro` is read as `No , claro`. The alternative is to move the punctuation inside the bracket.
 - **Can a heading or a timecode fall in the middle of a speech?** We assume not. A note above a `NAME+:` line moves down to the next new speech, so the continued words stay under the earlier heading. The alternative is to let a note divide the speech.
 
@@ -17,10 +16,13 @@ SPEC.md shows no script, so both notations in README.md are our own. Try them on
 3. Meeting points that demand an impossible order are refused, with the speeches involved named. No possible order is refused.
 4. An aligned script, at any width, reads back with the same words and the same overlaps.
 5. No line runs past the page's width, unless it holds something that can't be broken to fit.
-6. An actor's part has all of that actor's words, and a cue for every entrance.
+6. An actor's part has all of that actor's words, in order, whatever directions follow the name, and a cue for every entrance.
+7. A direction stays with its own speech through `align` and `unalign`, at any width.
 
 ## Other rules
 - Names of actors and of points ignore case, but not accents. The first spelling is the one that's printed.
+- A speech's label is its actor's name, one space and its direction as typed, with a run of spaces as one. The margin fits the widest label. Cues, `with` and refusals of an order name the actor alone, and `--actor` ignores a direction.
+- An actor's name can't end with `+`, so `ANA+ (OFF):` is refused. The `+` goes after the direction.
 - Columns are counted as a terminal shows them, from left to right, with a tab stop every 8. Other control characters, and marks that turn the text around, are refused. A byte order mark before a name or a note is dropped.
 - An empty speech is refused.
 - A run of spaces becomes one, and spaces just inside a bracket move outside it. A no-break space is part of its word.

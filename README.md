@@ -46,7 +46,7 @@ MAMÁ:                              [¡Ya!
 MAMÁ:  Siéntense, que se enfría el mole.
 ```
 
-`parts` prints everyone's part, or one actor's. A cue says `after` if the speaker finishes there, `over` if the speaker goes on, and `with` if others come in at the same moment. It takes `--width` too.
+`parts` prints everyone's part, or one actor's. A cue says `after` if the speaker finishes there, `over` if the speaker goes on, and `with` if others come in at the same moment. A direction such as `(OFF)` stands before its speech's first words. It takes no time, and no cue quotes it. `parts` takes `--width` too.
 
 ```
 $ out/overlap parts out/cena.edit --actor mamá --cue-words 4
@@ -75,6 +75,8 @@ The exit code is 1 for a refused script, 2 for a wrong option or unreadable inpu
 
 In both:
 - `NAME:` begins a speech. A line indented past the name continues it, and so does a later `NAME+:`.
+- A name may end with a direction for that one speech, as in `ANA (OFF):`. The actor is the text before the first `(`, so two actors' names must differ outside parentheses: `GUARDIA (1)` and `GUARDIA (2)` are one actor. A name with nothing before its `(`, such as `(TODOS)`, has no direction.
+- `ANA+:` continues her latest speech, whatever its direction. `ANA (OFF)+:` is refused unless that speech has the same direction, ignoring case.
 - A line that begins with `#` is a note, such as a heading or a timecode, and is kept as it is.
 - Square brackets only mark overlaps, so put directions in parentheses. A `[` needs no `]`, and either may fall inside a word.
 
@@ -93,7 +95,7 @@ Every proof starts from the script as it was read, so none covers the reading of
 
 **Checked on every run.** If one of these checks fails, the program stops with exit code 101 and prints no script.
 - `align` and `parts` check the positions that they've worked out. The check is proved to pass exactly when each actor's words go in order, from left to right and then down, and two brackets have the same column in the same group of lines just when they mark the same moment.
-- `align` then proofreads its finished text. Each actor's words have to be there in order, under that actor's name, with nothing added but notes. The brackets' columns and blocks are measured from the text, and have to pass the same proved check. The code that finds the words and measures the columns is only tested. It doesn't check the notes, the indentation or the width.
+- `align` then proofreads its finished text. Each actor's words have to be there in order, under that actor's name and their speech's direction, with nothing added but notes. The brackets' columns and blocks are measured from the text, and have to pass the same proved check. The code that finds the words and measures the columns is only tested. It doesn't check the notes, the indentation or the width.
 - `parts` checks that a speech's entrances divide up the whole speech.
 - The brackets blamed for an impossible order are checked before they're named. If they pass, it's proved that no positions could keep the rules, so a possible order is never called impossible.
 
@@ -104,13 +106,14 @@ None of these looks at the order of different actors' speeches where no bracket 
 - Shortening a circle of meeting points leaves a circle, in which no actor appears twice. Finding the circle, and wording the refusal, are only tested.
 - When a cue is picked from a list of candidates during an overlap, it's one that ends last. That doesn't make it the right cue: which words are in the list, and where each ends, are only tested.
 
-**Only tested,** on examples and on random scripts against plain models. The scripts have combining accents, wide and invisible characters, notes and lone brackets.
+**Only tested,** on examples and on random scripts against plain models. The scripts have combining accents, wide and invisible characters, directions, notes and lone brackets.
 - The checks above never fail, so each script is either set or refused.
 - Both notations are read rightly, including random pages with tabs, uneven margins and continued lines.
-- A page reads back with the same words, notes and overlaps.
+- A page reads back with the same words, directions, notes and overlaps.
 - A refusal gives the right actors, points, lines and columns.
 - Speeches are heard in the order that they're listed, unless an overlap spans them, and nobody talks over one that meets nobody.
 - No line of a page or a part is too wide, unless it can't be broken.
+- A direction adds itself to its actor's part, and changes nothing else in any part.
 - A part has its actor's words, and the right cue at each entrance. Where a cue is chosen by counting columns, the model accepts either reading of a word that straddles the column.
 - Nobody else says a whole word between a cue and its entrance, and an actor who's silent for another's whole word has a cue to go on.
 

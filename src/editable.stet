@@ -64,7 +64,7 @@ pub fn write(script: Script) -> Text {
     for note in speech.notes { text.add("{note}\n") }
 
     words = script.spell(speech.start, speech.end, piece => with_name(script, piece))
-    text.add("{script.actors[speech.actor]}: {words}\n")
+    text.add("{script.label(speech)}: {words}\n")
   }
 
   if not text.is_empty() and not script.last_notes.is_empty() { text.push('\n') }

@@ -16,8 +16,8 @@ pub fn write(script: Script, width: Int) -> Text {
     every spots: List<rules.Spot> { not rules.is_faithful(script.pieces, spots) }
   }
 
-  longest_name = script.actors.map(name => display_width(name)).max() else 0
-  margin = longest_name + "+: ".size
+  widest_label = script.speeches.map(speech => display_width(script.label(speech))).max() else 0
+  margin = widest_label + "+: ".size
   text = typeset(script, layout.place(script, width - margin), margin)
   found = proofreader.find_brackets(script, text) else panic("the page's words aren't the script's")
   if not rules.check_columns(script.pieces, found) { panic("the page's brackets are out of line") }
@@ -136,7 +136,7 @@ spec fn has_no_bracket(script: Script, row: Row) -> Bool {
 
 fn label(script: Script, row: Row) -> Text {
   speech = script.speeches[row.speech]
-  script.actors[speech.actor] + if row.start == speech.start { ":" } else { "+:" }
+  script.label(speech) + if row.start == speech.start { ":" } else { "+:" }
 }
 
 fn Page.add_words(edit self, script: Script, spots: [rules.Spot], row: Row) {

@@ -35,6 +35,7 @@ fn write_speech(script: Script, speech: Speech, entrances: [Entrance], style: St
   for index, entrance in entrances {
     end: Int = entrances.get(index + 1)?.piece else speech.end
     var words = script.spell(entrance.piece, end, piece => piece.as_printed())
+    if index == 0 and speech.direction is some(direction) { words = "{direction} {words}" }
     if script.pieces.get(end)?.is_tied == true { words.add(tie) }
     text.add(wrapped(describe(script, entrance, style.cue_words), "> ", style.width))
     text.add(wrapped(words, "    ", style.width))

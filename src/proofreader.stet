@@ -5,7 +5,7 @@ import ./rules { Spot }
 import ./script { Script, tie }
 
 // Returns the block and the column in which each piece's bracket is printed. It's none unless the
-// page has, besides notes, just each actor's pieces, in order and under that actor's name, with
+// page has, besides notes, just each actor's pieces, in order and under their speech's label, with
 // every word whole and apart from the next.
 pub fn find_brackets(script: Script, page: Str) -> List<Spot>? {
   var reader = Proofreader {
@@ -14,7 +14,7 @@ pub fn find_brackets(script: Script, page: Str) -> List<Spot>? {
   }
 
   for index, piece in script.pieces { reader.unread[piece.actor].push_back(index) }
-  for actor, name in script.actors { reader.actors[name] = actor }
+  for speech in script.speeches { reader.actors[script.label(speech)] = speech.actor }
   for line in page.lines() {
     if not reader.accepts_line(script, line) { return none }
   }
@@ -25,8 +25,8 @@ pub fn find_brackets(script: Script, page: Str) -> List<Spot>? {
 type Proofreader {
   unread: List<Deque<Int>>,  // for each actor, the pieces that are still to come
   found: List<Spot>,
-  actors: Map<Text, Int> = Map(),
-  above: Int? = none,  // the actor on the line above
+  actors: Map<Text, Int> = Map(),  // by each label that they have
+  above: Int? = none,              // the actor on the line above
   block: Int = 0,
 }
 
@@ -41,8 +41,10 @@ fn Proofreader.accepts_line(edit self, script: Script, line: Str) -> Bool {
   if not label.is_empty() { @above = @actors.get(label.trim_suffix("+")) }
   actor = @above else return false
   first = @unread[actor].first() else return false
+  speech = script.speech_of(first)
   is_new_speech = not label.is_empty() and not label.ends_with("+")
-  if is_new_speech != (first == script.speech_of(first).start) { return false }
+  if is_new_speech != (first == speech.start) { return false }
+  if not label.is_empty() and label.trim_suffix("+") != script.label(speech) { return false }
 
   words =
     line[label.size..].strip_prefix(if label.is_empty() { " " } else { ": " }) else return false

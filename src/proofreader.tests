@@ -51,4 +51,12 @@ test "a page is rejected if it splits or joins speeches or words" {
   expect is_rejected("··]", "\n    ]")
 }
 
+test "a page is rejected if a direction is lost, or is on another speech" {
+  script = editable.parse("A (OFF): a b\nA: c")
+  expect find_brackets(script, "A (OFF): a\nA (OFF)+: b\nA: c") is not none
+
+  wrong = each("A: a b\nA: c", "A (OFF): a\nA+: b\nA: c", "A (OFF): a b\nA (OFF): c")
+  expect find_brackets(script, wrong) is none
+}
+
 test "a page is rejected if a bracket faces the other way" { expect is_rejected("··]", "··[") }

@@ -29,6 +29,7 @@ pub data Piece {
 // Its pieces are those in start..end, and it has at least one.
 pub data Speech {
   actor: Int,
+  direction: Text?,  // such as "(OFF)"
   line: Int,
   notes: List<Text>,
   start: Int,
@@ -69,6 +70,12 @@ pub fn Piece.width_after_lead(self) -> Int {
 }
 
 pub fn Script.speech_of(self, piece: Int) -> read Speech { @speeches[@pieces[piece].speech] }
+
+// What stands before a speech's colon, such as "ANA" or "ANA (OFF)".
+pub fn Script.label(self, speech: Speech) -> Text {
+  name = @actors[speech.actor]
+  if speech.direction is some(direction) { "{name} {direction}" } else { name }
+}
 
 // The pieces at the first point that a speech shares with another, if there is one.
 pub fn Script.first_meeting(self, speech: Int) -> [Int] {
@@ -202,6 +209,7 @@ fn Builder.keep_speech(edit self, draft: Draft, take pieces: List<Piece>) {
   end = @script.pieces.size
   @script.speeches.push(Speech {
     actor: draft.actor,
+    direction: draft.direction,
     line: draft.line,
     notes: draft.notes,
     start,

@@ -14,7 +14,13 @@ pub type Kind = text(Text) | bracket(Side) | space | line_end
 pub data Token { kind: Kind, at: Position, block: Int }
 
 // A speech as it was typed, with the notes above it. Its last token is always a line's end.
-pub data Draft { actor: Int, line: Int, notes: List<Text>, tokens: List<Token> = [] }
+pub data Draft {
+  actor: Int,
+  direction: Text?,
+  line: Int,
+  notes: List<Text>,
+  tokens: List<Token> = [],
+}
 
 pub data Source {
   actors: List<Text> = [],
@@ -91,25 +97,44 @@ fn Reader.add_named_line(edit self, line: Str, at: Position) {
   @above = Above { draft, indent: advance(0, label) + 1 }
 }
 
-// Returns the speech that a label such as "ANA" begins, or that "ANA+" continues.
+// Returns the speech that a label such as "ANA" or "ANA (OFF)" begins, or that "ANA+" continues.
 fn Reader.draft_for(edit self, label: Str, at: Position) -> Int {
-  name = name_in(label)
-  key = actor_key(name)
+  (name, direction) = split_direction(name_in(label))
+  key = key_of(name)
   latest: Int? = @latest_drafts.get(key)
   if label.ends_with("+") {
-    return latest else fail Refusal(at, "{name} has no earlier speech to continue")
+    draft = latest else fail Refusal(at, "{name} has no earlier speech to continue")
+    speech = @source.drafts[draft]
+    if direction is some(given) and speech.direction.map(key_of) != key_of(given) {
+      fail Refusal(
+        at,
+        "{name}'s latest speech, on line {speech.line}, doesn't have the direction {given}",
+      )
+    }
+
+    return draft
   }
 
   actor = if latest is some(draft) { @source.drafts[draft].actor } else { @source.actors.size }
   if latest is none { @source.actors.push(name) }
   notes = replace(edit @source.last_notes, [])
   @latest_drafts[key] = @source.drafts.size
-  @source.drafts.push(Draft { actor, line: at.line, notes })
+  @source.drafts.push(Draft { actor, direction, line: at.line, notes })
   @source.drafts.size - 1
 }
 
 // Two names are one actor's if they have the same key.
-pub fn actor_key(name: Str) -> Text { unicode.name_key(unicode.words(name).join(" ")) }
+pub fn actor_key(name: Str) -> Text { key_of(split_direction(name).0) }
+
+fn key_of(text: Str) -> Text { unicode.name_key(unicode.words(text).join(" ")) }
+
+// Splits "ANA (OFF)" into its actor and its direction. A name such as "(TODOS)" is all actor.
+fn split_direction(name: Str) -> (Text, Text?) {
+  (before, rest) = unicode.split_prefix_where(name, char => char != '(')
+  direction = unicode.trim(rest)
+  if before.is_blank() or not direction.ends_with(")") { return (name, none) }
+  (unicode.split_suffix_where(before, char => char.is_space()).0, direction)
+}
 
 fn name_in(label: Str) -> Text { label.trim().trim_suffix("+").words().list().join(" ") }
 
@@ -118,7 +143,8 @@ fn split_label(line: Str) -> (Str, Str)? {
   (label, rest) = line.cut(':')
   words = try rest
   name = name_in(label)
-  if name.is_empty() or name.ends_with("+") or name.has('[') or name.has(']') { return none }
+  (actor, _) = split_direction(name)
+  if actor.is_empty() or actor.ends_with("+") or name.has('[') or name.has(']') { return none }
 
   is_timecode = label[label.size - 1].is_digit() and words.size > 0 and words[0].is_digit()
   if is_timecode { none } else { (label, words) }

@@ -34,6 +34,28 @@ test "a name is the same whatever its case, spacing or way of typing an accent" 
   expect parse("TÍA  LOLA: a\nti\u{301}a lola : b\nTIA LOLA: c").actors == ["TÍA LOLA", "TIA LOLA"]
 }
 
+// Each speech's actor and direction.
+fn speakers(text: Str) -> List<Text> {
+  source = parse(text)
+  source.drafts.map(draft => "{source.actors[draft.actor]}|{draft.direction else ""}")
+}
+
+test "a direction runs from a name's first parenthesis to its end" {
+  expect speakers("Ana(OFF): a\nANA  ( ríe,\t bajo ) y (V.O.) : b\nANA\u{a0}(x)\u{a0}: c\nANA: d")
+    == ["Ana|(OFF)", "Ana|( ríe, bajo ) y (V.O.)", "Ana|(x)", "Ana|"]
+}
+
+test "any other name with parentheses is all actor" {
+  name = each("(TODOS)", "(TODOS) (OFF)", "ANA (OFF) 2", "ANA (OFF", "ANA)", "\u{a0}(OFF)")
+  expect speakers("{name}: x") == ["{name}|"]
+}
+
+test "a direction before a + has to be that of the actor's latest speech" {
+  expect outline("A (RÍE  MÁS): x\nA+: y\na(ri\u{301}e más) +: z") == "A=x/y/z/"
+  expect outline("A (OFF): x\nA (RÍE): y\nA (OFF)+: z")
+    == "in:3:1: A's latest speech, on line 2, doesn't have the direction (OFF)"
+}
+
 test "columns are counted as they're seen" {
   expect outline("Ñ: ¿e\u{301}漢 [x]") == "Ñ=¿e\u{301}漢 [9x]11/"
   expect outline("A:\tx\t[y") == "A=x [17y/"
@@ -47,7 +69,7 @@ test "notes go with the speech below them" {
 }
 
 test "a line that belongs to nobody is refused" {
-  line = each("ESCENA 1", ": x", "+: x", "A++: x", "[a: x", "TC 00:01:02")
+  line = each("ESCENA 1", ": x", "+: x", "A++: x", "A+ (OFF): x", "[a: x", "TC 00:01:02")
   expect outline("A: x\n{line}").starts_with("in:2:1: expected \"NAME:\"")
   expect outline("A: x\n\n   y").starts_with("in:3:4: expected \"NAME:\"")
   expect outline("A: x\nB+: y") == "in:2:1: B has no earlier speech to continue"
