@@ -6,8 +6,8 @@ import ./editable
 import ./model { check_page, speeches_by_actor }
 import ./page
 import ./samples {
-  Item, Place, Turn, Width, can_be_performed, columns, names, notes, random_direction, syllables,
-  typed,
+  Item, Place, Turn, Width, can_be_performed, columns, names, notes, random_direction, random_mark,
+  syllables, typed,
 }
 
 // Other ways to type each of `names`, for after its first time.
@@ -133,7 +133,12 @@ fn Typist.fill_up_to(edit self, turn: Int, stop: Int) {
 }
 
 fn Typist.add_letters(edit self, turn: Int, limit: Int) {
-  letters = syllables[@rng.below(syllables.size)]
+  letters = if @rng.below(3) == 0 {
+    random_mark(edit @rng)
+  } else {
+    syllables[@rng.below(syllables.size)]
+  }
+
   if @filled() + columns(letters) <= limit { @add(turn, letters, :letters(letters)) }
 }
 

@@ -5,12 +5,12 @@ import ./editable
 import ./page
 import ./parts
 import ./samples {
-  Turn, Width, can_be_performed, columns, each_possible_script, items_of, margin_of, names,
-  point_of, points_of, random_turns, typed, without_brackets, without_directions, words_of,
+  Item, Turn, Width, can_be_performed, columns, each_possible_script, items_of, margin_of, names,
+  points_of, random_turns, typed, without_brackets, without_directions, words_of,
 }
 
 // What one actor sees on the page. A place is a bracket's block and column.
-data Seen { words: Text = "", sides: Text = "", places: List<(Int, Int)> = [] }
+data Seen { words: Text = "", places: List<(Int, Int)> = [] }
 
 fn seen_by(name: Str, printed: Str) -> Seen {
   var seen = Seen {}, block = 0, is_mine = false
@@ -22,9 +22,7 @@ fn seen_by(name: Str, printed: Str) -> Seen {
     if not is_mine { continue }
 
     for at, byte in line.bytes {
-      if byte is not '[' | ']' { continue }
-      seen.sides.push_char(Char(byte))
-      seen.places.push((block, columns(line[..at])))
+      if byte is '[' | ']' { seen.places.push((block, columns(line[..at]))) }
     }
 
     words = if is_named { line.cut(':').1 else panic("it has a name") } else { line }
@@ -61,8 +59,7 @@ pub fn check_page(turns: [Turn], printed: Str) {
     seen = seen_by(name, printed)
     points = points_of(turns, actor)
     expect without_brackets(seen.words) == words_of(turns, actor)
-    own = items_of(turns, actor).filter(item => point_of(item) is not none)
-    expect seen.sides == own.map(item => if item is :opening(_) { "[" } else { "]" }).join("")
+    expect seen.words.replace(" ", "") == items_of(turns, actor).map(ink).join("")
     for index, point in points { brackets.push((point, seen.places[index])) }
   }
 
@@ -70,6 +67,15 @@ pub fn check_page(turns: [Turn], printed: Str) {
     expect brackets.all(
       ((other_point, other_place)) => (point == other_point) == (place == other_place)
     )
+  }
+}
+
+fn ink(item: Item) -> Text {
+  match item {
+    :letters(letters) => letters
+    :space => ""
+    :opening(_) => "["
+    :closing(_) | :lone(_) => "]"
   }
 }
 
@@ -137,10 +143,41 @@ test "a page reads back, and can be set at another width" (seed: u16, first: Wid
   })
 }
 
+// Each number stands for a different speech, shortest first. A second actor meets all its brackets.
+fn short_script(number: Int) -> List<Turn> {
+  var own = List<Item>(), other: List<Item> = [:letters("pues"), :space], digits = number
+  while digits > 0 {
+    point = own.size
+    kinds: List<Item> = [:letters("a"), :letters(","), :space, :opening(point), :closing(point)]
+    own.push(kinds[(digits - 1) % kinds.size])
+    if own[point] is :opening(_) | :closing(_) {
+      other.append([:opening(point), :letters("nunca"), :space])
+    }
+
+    digits = (digits - 1) / kinds.size
+  }
+
+  [Turn { actor: 0, items: own }, Turn { actor: 1, items: other }]
+}
+
+test "every short run of letters, marks, spaces and brackets is set rightly, and reads back" {
+  width = each(1, 72)
+  for number in 1..=5 + 25 + 125 + 625 + 3125 + 15625 {
+    turns = short_script(number)
+    if turns[0].items.all(item => item is :space) { continue }
+
+    printed = page.write(editable.parse(typed(turns)), width)
+    check_page(turns, printed)
+    expect speeches_by_actor(editable.write(aligned.parse(printed)))
+      == speeches_by_actor(typed(turns))
+  }
+}
+
 test "no line is too wide for a page that has room for any bracket" (seed: u16, extra: Width) {
   each_possible_script(seed, turns => {
-    // The most that one point needs is 5 letters, a bracket, 7 letters and one more bracket.
-    width = margin_of(turns) + 13 + extra
+    // The most that one point needs is a word, a bracket, another word and one more bracket.
+    words = turns.flat_map(turn => words_of(turns, turn.actor).words().map(columns))
+    width = margin_of(turns) + 2 * (words.max() else panic("someone speaks")) + 1 + extra
     expect page.write(editable.parse(typed(turns)), width)
       .lines()
       .all(line => columns(line) <= width)
@@ -206,7 +243,7 @@ fn actor_named(text: Str) -> Int {
 
 fn check_cue(turns: [Turn], line: Str) {
   (speaker, some(quoted)) = line.cut(':') else panic("a cue names its speaker")
-  words = quoted.trim_prefix(" …").trim_suffix("-").trim()
+  words = quoted.trim_prefix(" … ").trim_suffix("-").trim()
   expect 1 <= words.words().count() <= 3
   expect words_of(turns, actor_named(speaker)).contains(words)
 }
@@ -222,6 +259,7 @@ const damage: List<Text> = [
   "#",
   "(",
   ")",
+  ",",
   " ",
   "\t",
   "\n",

@@ -36,6 +36,10 @@ pub const syllables: List<Text> = [
   "\u{200b}",
 ]
 
+pub const marks: List<Text> = "¿¡?!,.;:…—«»“”\"()".char_list().map(char => "{char}")
+
+pub fn random_mark(edit rng: random.Rng) -> Text { marks[rng.below(marks.size)] }
+
 pub const notes: List<Text> = ["# Loop 12", "#00:04:31", "# ANA: [ríe]", "# 漢\tfin·"]
 
 // How many columns a terminal gives a text that's made of the samples above.
@@ -53,14 +57,21 @@ pub fn columns(text: Str) -> Int {
   total
 }
 
-// Brackets go anywhere: inside words, beside each other and in any order.
+// Brackets go anywhere: inside words, beside marks or each other, and in any order.
 pub fn random_turns(seed: u32) -> List<Turn> {
   var rng = random.new(seed), turns = List<Turn>(), actor = 0
   for _ in 0..2 + rng.below(6) {
     var items = List<Item>(), heading = List<Text>()
     for _ in 0..1 + rng.below(10) {
-      items.push(:letters(syllables[rng.below(syllables.size)]))
-      if rng.below(3) == 0 { items.push(:letters("{items.size}")) }
+      if rng.below(4) == 0 { items.push(:letters(random_mark(edit rng))) }
+      if rng.below(8) > 0 {
+        items.push(:letters(syllables[rng.below(syllables.size)]))
+        if rng.below(3) == 0 { items.push(:letters("{items.size}")) }
+      } else {
+        items.push(:letters(random_mark(edit rng)))
+      }
+
+      if rng.below(4) == 0 { items.push(:letters(random_mark(edit rng))) }
       items.push(:space)
     }
 
@@ -148,8 +159,57 @@ pub fn point_of(item: Item) -> Int? {
   if item is :opening(point) | :closing(point) | :lone(point) { some(point) } else { none }
 }
 
+// All that an actor says, as it's to be read.
 pub fn items_of(turns: [Turn], actor: Int) -> List<Item> {
-  turns.filter(turn => turn.actor == actor).flat_map(turn => turn.items)
+  turns.filter(turn => turn.actor == actor).flat_map(turn => as_read(turn.items))
+}
+
+fn is_said(item: Item) -> Bool { item is :letters(_) }
+
+fn is_mark(item: Item) -> Bool { item is :letters(text) and marks.has(text) }
+
+fn has_more_than_marks(items: [Item]) -> Bool {
+  items.any(item => is_said(item) and not is_mark(item))
+}
+
+// Moves a speech's brackets and marks to where they belong.
+fn as_read(items: [Item]) -> List<Item> {
+  var speech = List<Item>()
+  for word in items.split_where(item => item is :space) {
+    if has_more_than_marks(word) {
+      speech.append(with_brackets_moved(word))
+    } else if begins_after_closing(word) and speech.find_last_where(is_said) is some(last) {
+      speech = speech[..last + 1] + word.filter(is_said) + speech[last + 1..]
+      speech.append(word.filter(item => not is_said(item)))
+    } else {
+      speech.extend(word)
+    }
+
+    speech.push(:space)
+  }
+
+  speech
+}
+
+fn begins_after_closing(word: [Item]) -> Bool {
+  word.find_where(is_said) is some(first)
+    and first > 0
+    and word[first - 1] is :closing(_) | :lone(_)
+}
+
+fn with_brackets_moved(word: [Item]) -> List<Item> {
+  var start = List<Item>(), middle = List<Item>(), end = List<Item>()
+  for at, item in word {
+    if not is_said(item) and not has_more_than_marks(word[..at]) {
+      start.push(item)
+    } else if not is_said(item) and not has_more_than_marks(word[at..]) {
+      end.push(item)
+    } else {
+      middle.push(item)
+    }
+  }
+
+  start + middle + end
 }
 
 pub fn points_of(turns: [Turn], actor: Int) -> List<Int> {
