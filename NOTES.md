@@ -7,7 +7,6 @@ SPEC.md shows no script, so both notations in README.md are our own. Try them on
 - **Does it use square brackets for anything else,** as in `[risas]`? We assume not. Directions go in parentheses, and headings and timecodes on lines that begin with `#`. A `[risas]` is refused, unless it happens to line up with another bracket, and then it's read as an overlap.
 - **Is a block a run of lines between blank lines?** We assume so. In a script with no blank lines, unrelated brackets that happen to share a column are read as one moment.
 - **Is it an impossible order to list two actors' speeches out of turn?** We assume not. Only each actor's own order is binding, and the meeting points may move a speech ahead of another actor's that's listed above it, even an answer ahead of its question.
-- **Is punctuation beside a bracket part of the word?** We assume so. The bracket in `¿[Cómo?` or `[No], claro` is then inside a word, so a cue can end with `¿-`, and padding is dots. And `[No   ], claro` is read as `No , claro`. The alternative is to move the punctuation inside the bracket.
 - **Can a heading or a timecode fall in the middle of a speech?** We assume not. A note above a `NAME+:` line moves down to the next new speech, so the continued words stay under the earlier heading. The alternative is to let a note divide the speech.
 
 ## Rules that must always hold
@@ -18,6 +17,7 @@ SPEC.md shows no script, so both notations in README.md are our own. Try them on
 5. No line runs past the page's width, unless it holds something that can't be broken to fit.
 6. An actor's part has all of that actor's words, in order, whatever directions follow the name, and a cue for every entrance.
 7. A direction stays with its own speech through `align` and `unalign`, at any width.
+8. No bracket adds a space to a word or takes a mark from it.
 
 ## Other rules
 - Names of actors and of points ignore case, but not accents. The first spelling is the one that's printed.
@@ -26,6 +26,7 @@ SPEC.md shows no script, so both notations in README.md are our own. Try them on
 - Columns are counted as a terminal shows them, from left to right, with a tab stop every 8. Other control characters, and marks that turn the text around, are refused. A byte order mark before a name or a note is dropped.
 - An empty speech is refused.
 - A run of spaces becomes one, and spaces just inside a bracket move outside it. A no-break space is part of its word.
+- A word of nothing but marks keeps its brackets where they are, as `¿[?` and `…]?` do, unless its first mark comes straight after a `]` and the speech has an earlier word to join.
 - A word is broken across lines only at its second or a later bracket, and the line then ends with `·`. A part breaks one only for a cue. A word, a name or a note that's too wide is printed whole, with a warning on standard error and exit code 0.
 - A speech that meets nobody gets a block to itself. If it's listed in the middle of an overlap, the others wait for it at their next meeting point with a later speech.
 - A speech that begins before one listed above it has that one's notes printed above it too, and keeps them when the page is read back.

@@ -79,9 +79,11 @@ In both:
 - `ANA+:` continues her latest speech, whatever its direction. `ANA (OFF)+:` is refused unless that speech has the same direction, ignoring case.
 - A line that begins with `#` is a note, such as a heading or a timecode, and is kept as it is.
 - Square brackets only mark overlaps, so put directions in parentheses. A `[` needs no `]`, and either may fall inside a word.
+- A word keeps its punctuation, which is any of `¿ ¡ ? ! , . ; : … — « » “ ” " ( )`. A bracket with only those marks before it in its word moves to the word's start, and one with only marks after it moves to the word's end. So `¿[cómo` is read as `[¿cómo`, and `[No], claro` as `[No,] claro`.
+- Marks straight after a `]`, with nothing else in their word, join the speech's previous word. So `[No   ], claro` is read as `[No,] claro` too.
 
 In an aligned script:
-- Blank lines separate blocks. All the brackets in one column of one block mark the same moment, whichever way they face.
+- Blank lines separate blocks. All the brackets in one column of one block mark the same moment, whichever way they face. The column that counts is the one where a bracket was typed.
 - A `[` has to line up with another bracket. A `]` may stand alone.
 - Dots pad a word that spaces would split, as in `[cul···]pa`. So no word may end with `·`.
 
@@ -106,9 +108,10 @@ None of these looks at the order of different actors' speeches where no bracket 
 - Shortening a circle of meeting points leaves a circle, in which no actor appears twice. Finding the circle, and wording the refusal, are only tested.
 - When a cue is picked from a list of candidates during an overlap, it's one that ends last. That doesn't make it the right cue: which words are in the list, and where each ends, are only tested.
 
-**Only tested,** on examples and on random scripts against plain models. The scripts have combining accents, wide and invisible characters, directions, notes and lone brackets.
+**Only tested,** on examples and on random scripts against plain models. The scripts have combining accents, wide and invisible characters, punctuation, directions, notes and lone brackets.
 - The checks above never fail, so each script is either set or refused.
 - Both notations are read rightly, including random pages with tabs, uneven margins and continued lines.
+- A word keeps its punctuation, wherever the brackets are. That's also tried on every run of up to six letters, marks, spaces and brackets.
 - A page reads back with the same words, directions, notes and overlaps.
 - A refusal gives the right actors, points, lines and columns.
 - Speeches are heard in the order that they're listed, unless an overlap spans them, and nobody talks over one that meets nobody.

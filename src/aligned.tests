@@ -45,6 +45,20 @@ test "dots pad a word, or carry it over to the next block" {
     == "A: [m1|cul|m2]pa\nB: [m1|no no|m2]\n"
 }
 
+test "a bracket beside punctuation meets others, and is refused, at the column where it's typed" {
+  expect unaligned("A: ¿[qué\nB:  [no") == "A: [m1|¿qué\nB: [m1|no\n"
+  expect unaligned("A: ¿[qué\nB: [no") == """
+    in:1:5: this [ lines up with no other bracket in its block
+    in:2:4: this [ lines up with no other bracket in its block
+    """
+}
+
+test "punctuation after a closing bracket finds its word in an earlier block" {
+  padding = each("", "·")
+  expect unaligned("A: [no{padding}\nB: [sí\n\nA+:   ], ya\nB+: sí]")
+    == "A: [m1|no,|m2] ya\nB: [m1|sí sí|m2]\n"
+}
+
 test "a dot that could be taken for padding is refused, and any other is kept" {
   text = each("A: x· y", "A: x·", "A: x·\nA+: y")
   expect unaligned(text).starts_with("in:1:4: a word can't end with ·")

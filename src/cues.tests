@@ -109,14 +109,21 @@ test "the cue at a bracket is from whoever spoke last, even if they have no brac
 }
 
 test "an actor who has to wait has a cue, whatever kind of bracket holds them up" {
-  expect cues_of("B", "A: eh [p|x|q] uno dos tres [r|ya\nB: [p|ajá|q] ¿[r|Cómo?")
-    == ["over eh > [ajá", "over … dos tres > ¿[Cómo?"]
-  expect cues_of("B", "A: eh [p|uno dos tres|q]\nB: [p|No|q], claro")
-    == ["over eh > [No", "after … dos tres > ],"]
+  expect cues_of("B", "A: eh [p|x|q] uno dos tres [r|ya\nB: [p|ajá|q] a[r|diós")
+    == ["over eh > [ajá", "over … dos tres > a[diós"]
+  expect cues_of("B", "A: eh [p|uno dos tres|q]\nB: [p|Nun|q]ca, claro")
+    == ["over eh > [Nun", "after … dos tres > ]ca,"]
   expect cues_of("A", "A: [o|uno [p|x\nB: [o|sí claro que sí|] [p|y")
     == ["beginning +B > [uno", "over … que sí > [x"]
   expect cues_of("A", "A: [o|uno|p] luego\nB: [o|x|q]|p]\nC: [o|uno dos tres|q]")
     == ["beginning +B +C > [uno", "after … dos tres > luego"]
+}
+
+test "an actor who has to wait comes in with a word and its punctuation" {
+  expect cues_of("B", "A: eh [p|x|q] uno dos tres [r|ya\nB: [p|ajá|q] ¿[r|Cómo?")
+    == ["over eh > [ajá", "over … dos tres > [¿Cómo?"]
+  expect cues_of("B", "A: eh [p|uno dos tres|q]\nB: [p|No|q], claro")
+    == ["over eh > [No,", "after … dos tres > claro"]
 }
 
 test "an actor who's interrupted again has no cue, though the first overlap had no closing bracket" {

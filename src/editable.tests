@@ -20,6 +20,29 @@ test "spaces beside a bracket don't matter, so long as the words stay apart" {
   expect rewritten("A: {words}\nB: [a|w|b]") == "A: x [a|y|b] z\nB: [a|w|b]\n"
 }
 
+// How a speech is read, when another actor meets its bracket "a".
+fn read_as(words: Str) -> Text {
+  rewritten("A: {words}\nB: [a|z").trim_prefix("A: ").trim_suffix("\nB: [a|z\n")
+}
+
+test "a bracket of either kind moves past the punctuation at each end of its word" {
+  expect read_as("y «¿[a|qué|]?», no") == "y [a|«¿qué?»,|] no"
+  expect read_as("y ¡|a]ya") == "y|a] ¡ya"
+  expect read_as("no[a|, ya") == "no, [a|ya"
+}
+
+test "punctuation straight after a closing bracket joins the word before" {
+  expect read_as("no |a]?», ya") == "no?»,|a] ya"
+  expect read_as("no |]\nA+: |a]. ya") == "no.|]|a] ya"
+  expect read_as("no |a]¿ya") == "no|a] ¿ya"
+  expect read_as("|a], ya") == "|a] , ya"
+}
+
+test "any other bracket or punctuation stays where it is" {
+  words = each("¿có[a|mo?", "no,|a]ya", "x'[a|y", "no|a] , ya", "no [a|… ya", "y ¿[a|?", "y …|a]?")
+  expect read_as(words) == words
+}
+
 test "a point's name is the same in any case" {
   expect rewritten("A: [Traición|x\nB: [TRAICIÓN|y") == "A: [Traición|x\nB: [Traición|y\n"
 }

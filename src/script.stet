@@ -140,21 +140,27 @@ type Builder { script: Script, points_by_key: Map<Text, Int> = Map() }
 // runs of letters is whether there's any, which decides whether they're one word or two.
 fn Builder.add_speech(edit self, draft: Draft, atoms: [Atom]) {
   blank = Piece { actor: draft.actor, speech: @script.speeches.size }
-  var pieces = List<Piece>(), brackets = List<Bracket>(), is_in_word = false
-  for atom in atoms {
-    match atom {
-      :space => is_in_word = false
-      :mark(mark) =>
-        brackets.push(Bracket { side: mark.side, point: @point_for(mark), at: mark.at })
-      :letters(text) => {
-        if is_in_word {
-          continue_word(edit pieces, blank, brackets, text)
-        } else {
-          begin_word(edit pieces, blank, brackets, text)
-        }
+  var pieces = List<Piece>(), brackets = List<Bracket>()
+  for word in atoms.split_where(atom => atom is :space) {
+    // Brackets are held until the next letters of a stem, and so pass any punctuation outside it.
+    (start, end) = stem_of(word, follows_word: not pieces.is_empty())
+    var punctuation = ""
+    for index, atom in word {
+      match atom {
+        :space => {}
+        :mark(mark) =>
+          brackets.push(Bracket { side: mark.side, point: @point_for(mark), at: mark.at })
+        :letters(text) if index < start => punctuation.add(text)
+        :letters(text) if index >= end => pieces[pieces.size - 1].text.add(text)
+        :letters(text) => {
+          if index == start {
+            begin_word(edit pieces, blank, brackets, punctuation + text)
+          } else {
+            continue_word(edit pieces, blank, brackets, text)
+          }
 
-        brackets.clear()
-        is_in_word = true
+          brackets.clear()
+        }
       }
     }
   }
@@ -162,6 +168,28 @@ fn Builder.add_speech(edit self, draft: Draft, atoms: [Atom]) {
   for bracket in brackets { pieces.push(Piece { ..blank, bracket }) }
 
   @keep_speech(draft, pieces)
+}
+
+// Returns the range of a word's atoms that's left without the punctuation at its ends. A word of
+// nothing but punctuation is all stem, unless it comes straight after a "]". Then it has no stem,
+// and is the end of the word before.
+fn stem_of(word: [Atom], follows_word: Bool) -> (Int, Int) {
+  if word.find_where(is_spoken) is some(first) and word.find_last_where(is_spoken) is some(last) {
+    return (first, last + 1)
+  }
+
+  start = word.find_where(atom => atom is :letters(_)) else return (0, 0)
+  is_after_closing = word.get(start - 1) is some(:mark(mark)) and mark.side == :closing
+  if is_after_closing and follows_word { (0, 0) } else { (start, word.size) }
+}
+
+fn is_spoken(atom: Atom) -> Bool {
+  atom is :letters(text) and not text.chars.all(is_punctuation)
+}
+
+fn is_punctuation(char: Char) -> Bool {
+  char is '¿' | '¡' | '?' | '!' | ',' | '.' | ';' | ':' | '…' | '—' | '«' | '»' | '“' | '”' | '"'
+    | '(' | ')'
 }
 
 fn begin_word(edit pieces: List<Piece>, blank: Piece, brackets: [Bracket], text: Str) {
