@@ -1,13 +1,7 @@
 # Notes
 
 ## Open questions
-SPEC.md shows no script, so both notations in README.md are our own. Try them on the studio's files.
-
-- **Does the studio line up closing brackets too?** We accept both habits: a `]` that lines up with nothing is kept, and meets nobody. So a `]` that an earlier edit knocked out of line isn't refused, though a `[` is.
-- **Does it use square brackets for anything else,** as in `[risas]`? We assume not. Directions go in parentheses, and headings and timecodes on lines that begin with `#`. A `[risas]` is refused, unless it happens to line up with another bracket, and then it's read as an overlap.
-- **Is a block a run of lines between blank lines?** We assume so. In a script with no blank lines, unrelated brackets that happen to share a column are read as one moment.
-- **Is it an impossible order to list two actors' speeches out of turn?** We assume not. Only each actor's own order is binding, and the meeting points may move a speech ahead of another actor's that's listed above it, even an answer ahead of its question.
-- **Can a heading or a timecode fall in the middle of a speech?** We assume not. A note above a `NAME+:` line moves down to the next new speech, so the continued words stay under the earlier heading. The alternative is to let a note divide the speech.
+None.
 
 ## Rules that must always hold
 1. Brackets that mark the same moment share a column in the same block, and no other brackets do.
@@ -25,10 +19,13 @@ SPEC.md shows no script, so both notations in README.md are our own. Try them on
 - An actor's name can't end with `+`, so `ANA+ (OFF):` is refused. The `+` goes after the direction.
 - Columns are counted as a terminal shows them, from left to right, with a tab stop every 8. Other control characters, and marks that turn the text around, are refused. A byte order mark before a name or a note is dropped.
 - An empty speech is refused.
+- Square brackets mark nothing but overlaps, and a `]` that lines up with nothing is kept. Only a blank line ends a block.
 - A run of spaces becomes one, and spaces just inside a bracket move outside it. A no-break space is part of its word.
 - A word of nothing but marks keeps its brackets where they are, as `¿[?` and `…]?` do, unless its first mark comes straight after a `]` and the speech has an earlier word to join.
 - A word is broken across lines only at its second or a later bracket, and the line then ends with `·`. A part breaks one only for a cue. A word, a name or a note that's too wide is printed whole, with a warning on standard error and exit code 0.
+- Only each actor's own order is binding. It isn't an impossible order to list two actors' speeches out of turn.
 - A speech that meets nobody gets a block to itself. If it's listed in the middle of an overlap, the others wait for it at their next meeting point with a later speech.
+- A note never divides a speech. One above `NAME+:` belongs to the next new speech.
 - A speech that begins before one listed above it has that one's notes printed above it too, and keeps them when the page is read back.
 - An actor waits if they're silent while somebody else says a whole word, going by the columns of a page with no right edge.
 - An entrance is the start of a speech, a `[` at which another actor is already speaking, or going on after a wait, even in the middle of a word. An actor who is interrupted and hasn't had to wait makes no entrance there: that's so at a bracket inside their word, and at one where the others were all silent, or had stopped at a `]` when they hadn't.

@@ -91,6 +91,15 @@ In an editable script:
 - Brackets are written `[name|` and `|name]`. A name is any one word, and stands for one moment in the whole file.
 - A name that's used just once is refused, as a likely typo. `|]` is a `]` that meets nobody.
 
+## Limits that can mislead
+
+Each of these can give a wrong result with no warning:
+- **A `]` that's been knocked out of line** is kept, and meets nobody, so its meeting point is lost. Only a `[` has to line up.
+- **`[risas]` above or below another bracket** is read as an overlap, if its `[` shares that bracket's column. Anywhere else it's refused. Write `(risas)`.
+- **Overlaps with no blank line between them** are one block, so brackets that share a column by chance become one moment. That's only refused if it makes the order impossible.
+- **Speeches listed out of turn** are moved to fit their meeting points. Only each actor's own order is binding, so an answer can come out ahead of its question.
+- **A note above `NAME+:`** moves down to the next new speech, or to the end if there's none. The continued words stay under the earlier heading or timecode.
+
 ## What's proved, and what's tested
 
 Every proof starts from the script as it was read, so none covers the reading of either notation. The rules that they use are in src/rules.stet.
