@@ -54,6 +54,22 @@ for script in monologue chain chorus narration; do
   [ "$(grep -c '^> ' parts)" -gt $count ]
 done
 
+# One actor has a different direction for each speech, and they're all in the one part.
+awk -v count=$count 'BEGIN { for (i = 1; i <= count; i++) printf "ANA (toma %d): ya voy\n", i }' > takes
+overlap align takes > page
+overlap unalign page | grep . | cmp takes -
+[ "$(overlap parts takes --actor ana | grep -c '^    (toma [0-9]*) ya voy$')" = $count ]
+
+# Each comma has to pass all the brackets before it to reach its word.
+awk -v count=$count 'BEGIN {
+  printf "ANA: no"
+  for (i = 0; i < 10 * count; i++) printf " ],"
+  print ""
+}' > commas
+overlap unalign commas > back
+grep -q '^ANA: no,,*\(|]\)*$' back
+[ "$(tr -cd , < back | wc -c)" -eq $((10 * count)) ]
+
 # Closing the chain makes a circle through every speech, of which a few are enough to name.
 echo 'FIN: [m1|otra vez' >> chain
 code=0
