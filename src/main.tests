@@ -239,3 +239,12 @@ test "no cue comes between a word and its punctuation" with scenarios {
     expect run_command("parts", input: input) == CommandResult { stdout }
   })
 }
+
+test "every command refuses a repeated loop number" with scenarios {
+  command = each("unalign", "align", "parts")
+  input = "# Loop 7a\nANA: Hola.\n\n# LOOP 007A, 00:01:10\nLUIS: Adiós.\n"
+  stderr = "<stdin>:4:1: loop 007A has two headings, on line 1 and line 4\n"
+  with_tool(() => {
+    expect run_command(command, input: input) == CommandResult { exit_code: 1, stderr }
+  })
+}

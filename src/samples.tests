@@ -40,7 +40,7 @@ pub const marks: List<Text> = "¿¡?!,.;:…—«»“”\"()".char_list().map(c
 
 pub fn random_mark(edit rng: random.Rng) -> Text { marks[rng.below(marks.size)] }
 
-pub const notes: List<Text> = ["# Loop 12", "#00:04:31", "# ANA: [ríe]", "# 漢\tfin·"]
+pub const notes: List<Text> = ["# Loop final", "#00:04:31", "# ANA: [ríe]", "# 漢\tfin·"]
 
 // How many columns a terminal gives a text that's made of the samples above.
 pub fn columns(text: Str) -> Int {

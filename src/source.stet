@@ -1,6 +1,7 @@
-// Reads what the aligned and the editable notations share: names, notes, blocks and continued
-// lines. It leaves the meaning of a bracket to each notation.
+// Reads what the aligned and the editable notations share: names, notes, loops, blocks and
+// continued lines. It leaves the meaning of a bracket to each notation.
 import unicode
+import ./loops { Loop }
 import ./refusal { Position, Refusal }
 
 const tab_stop = 8
@@ -18,12 +19,14 @@ pub data Draft {
   actor: Int,
   direction: Text?,
   line: Int,
+  loop_index: Int,
   notes: List<Text>,
   tokens: List<Token> = [],
 }
 
 pub data Source {
   actors: List<Text> = [],
+  loops: List<Loop> = [loops.start],
   drafts: List<Draft> = [],
   last_notes: List<Text> = [],  // the notes that no speech follows
 }
@@ -34,6 +37,7 @@ data Above { draft: Int, indent: Int }
 type Reader {
   source: Source = Source {},
   latest_drafts: Map<Text, Int> = Map(),  // by the key of the actor's name
+  heading_lines: Map<Text, Int> = Map(),  // by the key of the loop's number
   above: Above? = none,
   block: Int = 0,
 }
@@ -71,8 +75,7 @@ fn Reader.add_line(edit self, line: Str, number: Int) {
 
   unmarked = without_leading_marks(line)
   if unmarked.trim_start().starts_with("#") {
-    @source.last_notes.push(unmarked.trim())
-    @above = none
+    @add_note(unmarked.trim(), at)
   } else {
     @add_named_line(unmarked, at)
   }
@@ -84,6 +87,21 @@ fn without_leading_marks(line: Str) -> Text {
   (indentation, rest) = unicode.split_prefix_where(line, char => char is ' ' | '\t' | '\u{feff}')
   indentation.replace("\u{feff}", "") + rest
 }
+
+fn Reader.add_note(edit self, note: Str, at: Position) {
+  @source.last_notes.push(note)
+  @above = none
+
+  number = loops.number_in(note) else return
+  first: Int = @heading_lines.get_or_insert(loops.key_of(number), at.line)
+  if first != at.line {
+    fail Refusal(at, "loop {number} has two headings, on line {first} and line {at.line}")
+  }
+
+  @source.loops.push(Loop { name: number, heading: note })
+}
+
+fn Reader.current_loop(self) -> Int { @source.loops.size - 1 }
 
 fn Reader.add_named_line(edit self, line: Str, at: Position) {
   (label, words) = split_label(line) else fail Refusal(
@@ -119,7 +137,7 @@ fn Reader.draft_for(edit self, label: Str, at: Position) -> Int {
   if latest is none { @source.actors.push(name) }
   notes = replace(edit @source.last_notes, [])
   @latest_drafts[key] = @source.drafts.size
-  @source.drafts.push(Draft { actor, direction, line: at.line, notes })
+  @source.drafts.push(Draft { actor, direction, line: at.line, loop_index: @current_loop(), notes })
   @source.drafts.size - 1
 }
 

@@ -89,3 +89,13 @@ test "byte order marks in a line's indentation aren't part of its name or note" 
   expect outline("ANA: x\n{indent}ANA: y") == "ANA=x/ANA=y/"
   expect parse("ANA: x\n{indent}# TC: y").last_notes == ["# TC: y"]
 }
+
+test "a loop runs down to the next heading, and may be empty" {
+  source = parse("A: a\n# Loop 09\n# nota\nB: b\nA: c\n \u{feff}# Loop 1\n#loop 9B, fin\nA: d")
+  expect source.loops.map(each => each.name) == ["start", "09", "1", "9B"]
+  expect source.drafts.map(draft => draft.loop_index) == [0, 1, 1, 3]
+}
+
+test "a line that continues a speech is no heading" {
+  expect outline("# Loop 1\nA: x\n   # Loop 1") == "A=x/# Loop 1/"
+}
