@@ -7,7 +7,7 @@ import ./source { Token }
 // Names the meeting points m1, m2 and so on, in the order of the speeches.
 pub fn parse(text: Str) -> Script {
   var script = build(source.parse(text), interpret), named = 0
-  script.refuse_lone_brackets((_, side) => {
+  script.refuse_lone_brackets((_, side, _) => {
     if side == :closing { return none }
     "this [ lines up with no other bracket in its block"
   })

@@ -64,3 +64,14 @@ test "a dot that could be taken for padding is refused, and any other is kept" {
   expect unaligned(text).starts_with("in:1:4: a word can't end with ·")
   expect unaligned("A: col·legi") == "A: col·legi\n"
 }
+
+test "a heading ends a block, and any other note doesn't" {
+  expect unaligned("A: [a\n# Loop final\nB: [b") == "A: [m1|a\n# Loop final\nB: [m1|b\n"
+  expect unaligned("A: [a\n# Loop 1\nB: [b").count("lines up with no other bracket") == 2
+  expect unaligned("A: a]\n# Loop 1\nB: b]") == "A: a|]\n\n# Loop 1\nB: b|]\n"
+}
+
+test "neither a word nor its punctuation is carried over a heading" {
+  expect unaligned("A: cul·\n# Loop 1\nA+: ]pa").starts_with("in:1:4: a word can't end with ·")
+  expect unaligned("A: no\n# Loop 1\nA+: ], ya") == "A: no\n\n# Loop 1\nA: |] , ya\n"
+}

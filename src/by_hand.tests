@@ -26,13 +26,18 @@ type Typist {
   strays: List<Place> = [],  // each "[" that lines up with nothing
   heading: List<Text> = [],  // the notes that await a speech
   has_direction_above: Bool = false,
+  turns_in_earlier_loops: Int = 0,
 }
 
 fn typed_by_hand(seed: u32) -> Typist {
   var typist = Typist { rng: random.new(seed) }
   for block in 0..1 + typist.rng.below(3) {
     typist.add_block(block)
-    for _ in 0..1 + typist.rng.below(2) { typist.lines.push(typist.one_of(["", " ", "\t"])) }
+    if typist.rng.below(3) == 0 {
+      typist.begin_loop(block)
+    } else {
+      for _ in 0..1 + typist.rng.below(2) { typist.lines.push(typist.one_of(["", " ", "\t"])) }
+    }
   }
 
   typist
@@ -41,6 +46,13 @@ fn typed_by_hand(seed: u32) -> Typist {
 fn Typist.text(self, line_end: Str) -> Text { @lines.join(line_end) }
 
 fn Typist.one_of(edit self, choices: [Str]) -> Text { choices[@rng.below(choices.size)] }
+
+// No blank line parts the heading from the blocks on either side.
+fn Typist.begin_loop(edit self, number: Int) {
+  @heading.push("# Loop {number}")
+  @lines.push("# Loop {number}")
+  @turns_in_earlier_loops = @turns.size
+}
 
 fn Typist.add_block(edit self, block: Int) {
   // For each line, its actor and the stops at which it has a bracket.
@@ -100,11 +112,16 @@ fn Typist.begin_line(edit self, actor: Int, is_below_own: Bool) -> Int {
   if latest is some(turn) and @rng.below(2) == 0 {
     repeated: Text? = if @rng.below(2) == 0 { @turns[turn].direction?.lower_ascii() } else { none }
     @lines.push("{indent}{name}{@typed_direction(repeated)}+:{gap}")
-    return turn
+    if turn >= @turns_in_earlier_loops { return turn }
+    return @begin_turn(actor, @turns[turn].direction)
   }
 
   direction = random_direction(edit @rng)
   @lines.push("{indent}{name}{@typed_direction(direction)}:{gap}")
+  @begin_turn(actor, direction)
+}
+
+fn Typist.begin_turn(edit self, actor: Int, take direction: Text?) -> Int {
   @turns.push(Turn { actor, direction, items: [], notes: replace(edit @heading, []) })
   @turns.size - 1
 }

@@ -6,9 +6,10 @@ import ./source { Side, Token }
 
 pub fn parse(text: Str) -> Script {
   script = build(source.parse(text), interpret)
-  script.refuse_lone_brackets((point, _) => {
+  script.refuse_lone_brackets((point, _, own_loop) => {
     if point.name.is_empty() { return none }
-    "no other bracket has the meeting point \"{point.name}\""
+    scope = if own_loop.heading is none { "" } else { " in loop {own_loop.name}" }
+    "no other bracket{scope} has the meeting point \"{point.name}\""
   })
 
   script

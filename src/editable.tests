@@ -65,3 +65,24 @@ test "a dot that would be read back as padding is refused" {
   words = each("x· [a|y", "x·[a|y", "[a|y·", "x·|a]y")
   expect rewritten("A: {words}\nB: [a|z").contains("a word can't end with ·")
 }
+
+test "a name that's used just once in its loop is refused, and a heading's number is given" {
+  expect rewritten("A: [a|x\n# Loop 012A, fin\nB: [a|y") == """
+    in:1:4: no other bracket has the meeting point "a"
+    in:3:4: no other bracket in loop 012A has the meeting point "a"
+    """
+}
+
+test "a + in a later loop begins a speech, with the direction and the notes above it" {
+  label = each("A+", "a (off)+")
+  expect rewritten(
+    "A (OFF): x\n# Loop 1\n# Loop 2\n# uno\n{label}: y\n# dos\nA+: z\n# Loop 3\nA+: w"
+  ) == "A (OFF): x\n\n# Loop 1\n# Loop 2\n# uno\nA (OFF): y z\n\n# dos\n# Loop 3\nA (OFF): w\n"
+}
+
+test "a + in a later loop needs an earlier speech, its direction and something to say" {
+  expect rewritten("A: x\n# Loop 1\nB+: y") == "in:3:1: B has no earlier speech to continue"
+  expect rewritten("A: x\n# Loop 1\nA (OFF)+: y")
+    == "in:3:1: A's latest speech, on line 1, doesn't have the direction (OFF)"
+  expect rewritten("A: x\n# Loop 1\nA+:") == "in:3:1: A's speech is empty"
+}

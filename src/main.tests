@@ -248,3 +248,57 @@ test "every command refuses a repeated loop number" with scenarios {
     expect run_command(command, input: input) == CommandResult { exit_code: 1, stderr }
   })
 }
+
+test "unalign numbers points through the file, and begins a speech after a heading" with scenarios {
+  input = """
+    # Loop 1
+    ANA (OFF): Ya [voy.
+    LUIS:         [¡Ana!
+    #loop 2
+    ANA+:      Un [momento.
+    EVA:          [¡Corre!
+    """
+
+  stdout = """
+    # Loop 1
+    ANA (OFF): Ya [m1|voy.
+    LUIS: [m1|¡Ana!
+
+    #loop 2
+    ANA (OFF): Un [m2|momento.
+    EVA: [m2|¡Corre!
+
+    """
+
+  with_tool(() => {
+    expect run_command("unalign", input: input) == CommandResult { stdout }
+  })
+}
+
+test "another loop may reuse a point's name" with scenarios {
+  input = """
+    # Loop 1
+    ANA: Yo no [a|fui.
+    LUIS: [a|¡Sí!
+    # Loop 2
+    LUIS: Te [a|vi.
+    ANA: [a|¡Mientes!
+    """
+
+  stdout = """
+    # Loop 1
+
+    ANA:   Yo no [fui.
+    LUIS:        [¡Sí!
+
+    # Loop 2
+
+    LUIS:  Te [vi.
+    ANA:      [¡Mientes!
+
+    """
+
+  with_tool(() => {
+    expect run_command("align", input: input) == CommandResult { stdout }
+  })
+}

@@ -1,5 +1,6 @@
 // A script with no page: who says what, and which brackets mark the same moment.
 import unicode
+import ./loops { Loop }
 import ./refusal { Complaint, Position, Refusal }
 import ./source { Draft, Side, Source, Token }
 
@@ -31,7 +32,8 @@ pub data Speech {
   actor: Int,
   direction: Text?,  // such as "(OFF)"
   line: Int,
-  notes: List<Text>,
+  loop_index: Int,
+  notes: List<Text>,  // all those since the previous speech, including any headings
   start: Int,
   end: Int,
   first_shared_point: Int? = none,
@@ -43,6 +45,7 @@ pub data Point { name: Text, pieces: List<Int> = [] }
 
 pub data Script {
   actors: List<Text>,
+  loops: List<Loop>,
   speeches: List<Speech> = [],
   pieces: List<Piece> = [],
   points: List<Point> = [],
@@ -101,12 +104,15 @@ pub fn Script.spell(self, start: Int, end: Int, write: fn(Piece) -> Text) -> Tex
   text
 }
 
-// What a notation makes of a speech's tokens. Marks that have the same key are one meeting point.
+// What a notation makes of a speech's tokens. A loop's marks that have the same key are one point.
 pub type Atom = letters(Text) | space | mark(Mark)
 pub data Mark { side: Side, at: Position, key: Text?, name: Text = "" }
 
 pub fn build(source: Source, interpret: fn([Token]) -> List<Atom> fails Refusal) -> Script {
-  var builder = Builder { script: Script { actors: source.actors, last_notes: source.last_notes } }
+  var builder = Builder {
+    script: Script { actors: source.actors, loops: source.loops, last_notes: source.last_notes },
+  }
+
   for draft in source.drafts { builder.add_speech(draft, interpret(draft.tokens)) }
 
   for piece in builder.script.pieces {
@@ -121,12 +127,15 @@ pub fn build(source: Source, interpret: fn([Token]) -> List<Atom> fails Refusal)
 }
 
 // Refuses each bracket that meets no other, if `objection` has something to say about it.
-pub fn Script.refuse_lone_brackets(self, objection: fn(Point, Side) -> Text?) {
+pub fn Script.refuse_lone_brackets(self, objection: fn(Point, Side, Loop) -> Text?) {
   var complaints = List<Complaint>()
   for piece in @pieces {
     bracket = piece.bracket else continue
     point = @points[bracket.point]
-    if not point.is_shared() and objection(point, bracket.side) is some(message) {
+    if point.is_shared() { continue }
+
+    own_loop = @loops[@speeches[piece.speech].loop_index]
+    if objection(point, bracket.side, own_loop) is some(message) {
       complaints.push(Complaint { at: bracket.at, message })
     }
   }
@@ -139,6 +148,8 @@ type Builder { script: Script, points_by_key: Map<Text, Int> = Map() }
 // Padding may add spaces on either side of a bracket. So all that's kept of the spacing between two
 // runs of letters is whether there's any, which decides whether they're one word or two.
 fn Builder.add_speech(edit self, draft: Draft, atoms: [Atom]) {
+  if @script.speeches.last()?.loop_index != draft.loop_index { @points_by_key = Map() }
+
   blank = Piece { actor: draft.actor, speech: @script.speeches.size }
   var pieces = List<Piece>(), brackets = List<Bracket>()
   for word in atoms.split_where(atom => atom is :space) {
@@ -239,6 +250,7 @@ fn Builder.keep_speech(edit self, draft: Draft, take pieces: List<Piece>) {
     actor: draft.actor,
     direction: draft.direction,
     line: draft.line,
+    loop_index: draft.loop_index,
     notes: draft.notes,
     start,
     end,

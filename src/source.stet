@@ -116,8 +116,10 @@ fn Reader.add_named_line(edit self, line: Str, at: Position) {
 }
 
 // Returns the speech that a label such as "ANA" or "ANA (OFF)" begins, or that "ANA+" continues.
+// No speech runs past a heading, so there "ANA+" begins another with the same direction.
 fn Reader.draft_for(edit self, label: Str, at: Position) -> Int {
-  (name, direction) = split_direction(name_in(label))
+  (name, typed_direction) = split_direction(name_in(label))
+  var direction = typed_direction
   key = key_of(name)
   latest: Int? = @latest_drafts.get(key)
   if label.ends_with("+") {
@@ -130,7 +132,8 @@ fn Reader.draft_for(edit self, label: Str, at: Position) -> Int {
       )
     }
 
-    return draft
+    if speech.loop_index == @current_loop() { return draft }
+    direction = speech.direction
   }
 
   actor = if latest is some(draft) { @source.drafts[draft].actor } else { @source.actors.size }
