@@ -95,7 +95,7 @@ fn check_notes(turns: [Turn], printed: Str) {
   }
 }
 
-fn notes_in(lines: [Str]) -> List<Text> {
+pub fn notes_in(lines: [Str]) -> List<Text> {
   lines.filter(line => line.starts_with("#")).map(line => "{line}")
 }
 

@@ -1,12 +1,13 @@
 // Reads a finished page against its script. It knows nothing of the layout, and goes by the text
 // alone, as the studio will.
 import unicode { display_width }
+import ./loops
 import ./rules { Spot }
 import ./script { Script, tie }
 
 // Returns the block and the column in which each piece's bracket is printed. It's none unless the
-// page has, besides notes, just each actor's pieces, in order and under their speech's label, with
-// every word whole and apart from the next.
+// page has, besides notes, just each actor's pieces, in order and under their speech's label and
+// their loop's heading, with every word whole and apart from the next.
 pub fn find_brackets(script: Script, page: Str) -> List<Spot>? {
   var reader = Proofreader {
     unread: List.filled(script.actors.size, Deque<Int>()),
@@ -28,11 +29,14 @@ type Proofreader {
   actors: Map<Text, Int> = Map(),  // by each label that they have
   above: Int? = none,              // the actor on the line above
   block: Int = 0,
+  loop_name: Text = loops.start.name,
 }
 
 fn Proofreader.accepts_line(edit self, script: Script, line: Str) -> Bool {
   if line.is_empty() or line.starts_with("#") {
-    if line.is_empty() { @block += 1 }
+    number = loops.number_in(line)
+    if number is some(name) { @loop_name = name }
+    if line.is_empty() or number is not none { @block += 1 }
     @above = none
     return true
   }
@@ -42,6 +46,8 @@ fn Proofreader.accepts_line(edit self, script: Script, line: Str) -> Bool {
   actor = @above else return false
   first = @unread[actor].first() else return false
   speech = script.speech_of(first)
+  if script.loops[speech.loop_index].name != @loop_name { return false }
+
   is_new_speech = not label.is_empty() and not label.ends_with("+")
   if is_new_speech != (first == speech.start) { return false }
   if not label.is_empty() and label.trim_suffix("+") != script.label(speech) { return false }

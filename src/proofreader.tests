@@ -60,3 +60,17 @@ test "a page is rejected if a direction is lost, or is on another speech" {
 }
 
 test "a page is rejected if a bracket faces the other way" { expect is_rejected("··]", "··[") }
+
+test "a page is rejected if a word is in another loop" {
+  script = editable.parse("A: a b\n# Loop 1\nB: c")
+  expect find_brackets(script, "A: a\nA+: b\n# Loop 1\nB: c") is not none
+
+  wrong = each(
+    "A: a\n# Loop 1\nA+: b\nB: c",
+    "A: a b\nB: c\n# Loop 1",
+    "# Loop 1\nA: a b\nB: c",
+    "A: a b\n# Loop 2\nB: c",
+  )
+
+  expect find_brackets(script, wrong) is none
+}

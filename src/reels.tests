@@ -1,0 +1,67 @@
+// Random scripts joined end to end as the loops of one reel. The other tests know what's right for
+// a script by itself, and each loop has to stand alone, though they all name their points alike.
+import random
+import ./aligned
+import ./editable
+import ./model { check_page, notes_in, speeches_by_actor }
+import ./page
+import ./samples { Turn, Width, can_be_performed, notes, random_turns, typed }
+
+// One loop, whose heading is a whole line, or nothing for the loop `start`.
+data Scene { name: Text, heading: Text, turns: List<Turn> = [], last_notes: Text = "" }
+
+fn Scene.text(self) -> Text { "{@heading}{typed(@turns)}{@last_notes}" }
+
+fn random_reel(seed: u32) -> List<Scene> {
+  var rng = random.new(seed), reel: List<Scene> = [Scene { name: "start", heading: "" }]
+  var numbers: List<Text> = ["0", "1", "09", "9B", "10", "0start"]
+  rng.shuffle(edit numbers)
+  for name in numbers[..rng.below(numbers.size)] {
+    heading = if rng.below(2) == 0 { "# Loop {name}\n" } else { "#LOOP\t{name}, 00:04:31\n" }
+    reel.push(Scene { name, heading })
+  }
+
+  for edit scene in reel {
+    // An impossible script leaves its loop empty.
+    turns = random_turns(u32(rng.below(1_000_000)))
+    if can_be_performed(turns) { scene.turns = turns }
+    if rng.below(3) == 0 { scene.last_notes = "{notes[rng.below(notes.size)]}\n" }
+  }
+
+  reel
+}
+
+// Gives each reel with its text in the editable notation.
+fn each_reel(first_seed: u16, check: fn(List<Scene>, Text)) {
+  for offset in 0..10 {
+    reel = random_reel(u32(Int(first_seed) * 10 + offset))
+    check(reel, reel.map(scene => scene.text()).join(""))
+  }
+}
+
+// Cuts a text at each heading, and returns what it has for each of the reel's loops.
+fn shares_of(reel: [Scene], text: Str) -> List<Text> {
+  var shares: List<Text> = [""]
+  for line in text.lines() {
+    if reel.get(shares.size)?.heading == "{line}\n" { shares.push("") }
+    shares[shares.size - 1].add("{line}\n")
+  }
+
+  expect shares.size == reel.size
+  shares
+}
+
+test "each loop keeps its words, notes and overlaps, on the page and back" (
+  seed: u16,
+  width: Width,
+) {
+  each_reel(seed, (reel, text) => {
+    printed = page.write(editable.parse(text), width)
+    for index, share in shares_of(reel, printed) { check_page(reel[index].turns, share) }
+    for index, share in shares_of(reel, editable.write(aligned.parse(printed))) {
+      expect speeches_by_actor(share) == speeches_by_actor(reel[index].text())
+      expect notes_in(share.lines()) == notes_in(reel[index].text().lines())
+      check_page(reel[index].turns, page.write(editable.parse(share), width))
+    }
+  })
+}
