@@ -9,7 +9,7 @@ import ./script { Script }
 pub data Heard { piece: Int, is_lead_only: Bool = false }
 
 pub type Cue =
-  | beginning
+  | beginning     // nothing comes before it in its loop
   | after(Heard)  // the speaker stops there
   | over(Heard)   // the speaker goes on
 
@@ -105,6 +105,7 @@ fn Timeline.cue_for_row(self, row: Row) -> Cue {
   if nearby is some(heard) { return @cue(heard, row.start) }
 
   for band in reverse 0..spot.band {
+    if @script.loop_of(@bands[band][0].start) != @script.loop_of(row.start) { break }
     if @last_heard_in(band, piece.actor) is some(heard) { return :after(heard) }
   }
 

@@ -27,3 +27,9 @@ pub fn key_of(name: Str) -> Text {
   while rest.size > 1 and rest[0] == '0' and rest[1].is_digit() { rest = rest[1..] }
   rest.lower_ascii()
 }
+
+// Of the notes above a speech, the ordinary ones that are in its own loop.
+pub fn below_headings(notes: [Text]) -> [Text] {
+  last = notes.find_last_where(note => number_in(note) is not none) else return notes
+  notes[last + 1..]
+}

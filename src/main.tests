@@ -302,3 +302,56 @@ test "another loop may reuse a point's name" with scenarios {
     expect run_command("align", input: input) == CommandResult { stdout }
   })
 }
+
+test "a part has each loop's heading, and no note or cue from another loop" with scenarios {
+  input = """
+    # Loop 1
+    # calle
+    ANA: Hola.
+    # Loop 2, 00:00:20
+    # cocina
+    LUIS: ¿Quién es?
+    # pausa
+    ANA: Soy yo.
+    # portazo
+    # Loop 3
+    # Loop 4
+    ANA: [a|¡Ay!
+    LUIS: [a|¡Uy!
+    """
+
+  stdout = """
+    == ANA ==
+
+    # Loop 1
+    # calle
+    > at the start
+        Hola.
+
+    # Loop 2, 00:00:20
+    # pausa
+    > after LUIS: ¿Quién es?
+        Soy yo.
+
+    # Loop 4
+    > with LUIS, at the start
+        [¡Ay!
+
+
+    == LUIS ==
+
+    # Loop 2, 00:00:20
+    # cocina
+    > at the start
+        ¿Quién es?
+
+    # Loop 4
+    > with ANA, at the start
+        [¡Uy!
+
+    """
+
+  with_tool(() => {
+    expect run_command("parts", input: input) == CommandResult { stdout }
+  })
+}

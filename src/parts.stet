@@ -2,6 +2,7 @@
 import unicode
 import unicode/wrapping
 import ./cues { Entrance, Heard }
+import ./loops
 import ./script { Script, Speech, tie }
 
 pub data Style { width: Int, cue_words: Int }
@@ -12,14 +13,20 @@ pub fn write(script: Script, actors: [Int], style: Style) -> Text {
 }
 
 fn write_part(script: Script, entrances: [List<Entrance>], actor: Int, style: Style) -> Text {
-  var text = "== {script.actors[actor]} ==\n", heading = List<Text>()
+  var text = "== {script.actors[actor]} ==\n", nearest = List<Text>(), last_loop = 0
   for index, speech in script.speeches {
     // The nearest notes above a speech, such as a timecode, tell the actor where it is.
-    if not speech.notes.is_empty() { heading = speech.notes }
+    if not speech.notes.is_empty() { nearest = speech.notes }
     if speech.actor != actor { continue }
 
     text.push('\n')
-    for note in replace(edit heading, []) { text.add("{note}\n") }
+    if speech.loop_index != last_loop and script.loops[speech.loop_index].heading is some(heading) {
+      text.add("{heading}\n")
+    }
+
+    last_loop = speech.loop_index
+    for note in loops.below_headings(nearest) { text.add("{note}\n") }
+    nearest.clear()
     text.add(write_speech(script, speech, entrances[index], style))
   }
 
@@ -30,6 +37,12 @@ fn write_speech(script: Script, speech: Speech, entrances: [Entrance], style: St
   // The entrances divide the whole speech among them, or else words would be left out or repeated.
   require entrances.first()?.piece == speech.start
   require every i in 1..entrances.size { entrances[i - 1].piece < entrances[i].piece < speech.end }
+
+  // Words from another loop won't be played.
+  require entrances.all(entrance => match entrance.cue {
+    :beginning => true
+    :after(heard) | :over(heard) => script.loop_of(heard.piece) == speech.loop_index
+  })
 
   var text = ""
   for index, entrance in entrances {

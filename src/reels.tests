@@ -5,6 +5,7 @@ import ./aligned
 import ./editable
 import ./model { check_page, notes_in, speeches_by_actor }
 import ./page
+import ./parts
 import ./samples { Turn, Width, can_be_performed, notes, random_turns, typed }
 
 // One loop, whose heading is a whole line, or nothing for the loop `start`.
@@ -62,6 +63,25 @@ test "each loop keeps its words, notes and overlaps, on the page and back" (
       expect speeches_by_actor(share) == speeches_by_actor(reel[index].text())
       expect notes_in(share.lines()) == notes_in(reel[index].text().lines())
       check_page(reel[index].turns, page.write(editable.parse(share), width))
+    }
+  })
+}
+
+const style = parts.Style { width: 40, cue_words: 3 }
+
+// What an actor's part would have below her name if this loop were the whole script.
+fn Scene.share_of_part(self, name: Str) -> Text {
+  alone = editable.parse(typed(@turns))
+  actor = alone.actors.find(name) else return ""
+  "\n{@heading}" + parts.write(alone, [actor], style).trim_prefix("== {name} ==\n\n")
+}
+
+test "a part has each loop's heading, notes, cues and words as if it stood alone" (seed: u16) {
+  each_reel(seed, (reel, text) => {
+    script = editable.parse(text)
+    for actor, name in script.actors {
+      expect parts.write(script, [actor], style)
+        == "== {name} ==\n" + reel.map(scene => scene.share_of_part(name)).join("")
     }
   })
 }

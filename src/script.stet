@@ -74,6 +74,8 @@ pub fn Piece.width_after_lead(self) -> Int {
 
 pub fn Script.speech_of(self, piece: Int) -> read Speech { @speeches[@pieces[piece].speech] }
 
+pub fn Script.loop_of(self, piece: Int) -> Int { @speech_of(piece).loop_index }
+
 // What stands before a speech's colon, such as "ANA" or "ANA (OFF)".
 pub fn Script.label(self, speech: Speech) -> Text {
   name = @actors[speech.actor]
