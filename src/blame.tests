@@ -3,6 +3,7 @@ import ./editable
 import ./page
 import ./parts
 import ./samples { Place, Turn, can_be_performed, names, places_in, random_turns, typed }
+import ./tally
 
 test "a refusal names a real circle of brackets, with each actor once" {
   var by_size = Map<Int, Int>()
@@ -19,6 +20,7 @@ test "a refusal names a real circle of brackets, with each actor once" {
 
     style = parts.Style { width: 40, cue_words: 3 }
     expect report == (parts.write(script, [0], style) catch refused { refused.report("in") })
+    expect report == (tally.write(script) catch refused { refused.report("in") })
   }
 
   expect [1, 2, 3].all(size => by_size.has(size))

@@ -8,12 +8,14 @@ import ./parts
 import ./refusal { Refusal }
 import ./script { Script }
 import ./source
+import ./tally
 
 // Keeps overlapping dialogue lined up through edits and changes of page width.
 type Command =
   | unalign(file: cli.FileOrDash?)       // turn aligned brackets into named meeting points
   | align(file: cli.FileOrDash?, Align)  // rebuild the aligned script from an editable one
   | parts(file: cli.FileOrDash?, Parts)  // print each actor's part from an editable script
+  | loops(file: cli.FileOrDash?)         // count each actor's loops and words in an editable script
 
 const default_width = 72
 
@@ -37,7 +39,7 @@ data UnknownActor { name: Text, cast: List<Text> }
 
 fn Command.file(self) -> cli.FileOrDash? {
   match self {
-    :unalign(file) | :align(file, _) | :parts(file, _) => file
+    :unalign(file) | :align(file, _) | :parts(file, _) | :loops(file) => file
   }
 }
 
@@ -56,6 +58,7 @@ fn run(command: Command, input: Str) -> Text {
       warn_if_too_wide(output, options.width)
       output
     }
+    :loops(_) => tally.write(editable.parse(input))
   }
 }
 

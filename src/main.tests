@@ -241,7 +241,7 @@ test "no cue comes between a word and its punctuation" with scenarios {
 }
 
 test "every command refuses a repeated loop number" with scenarios {
-  command = each("unalign", "align", "parts")
+  command = each("unalign", "align", "parts", "loops")
   input = "# Loop 7a\nANA: Hola.\n\n# LOOP 007A, 00:01:10\nLUIS: Adiós.\n"
   stderr = "<stdin>:4:1: loop 007A has two headings, on line 1 and line 4\n"
   with_tool(() => {
@@ -353,5 +353,34 @@ test "a part has each loop's heading, and no note or cue from another loop" with
 
   with_tool(() => {
     expect run_command("parts", input: input) == CommandResult { stdout }
+  })
+}
+
+test "loops counts each actor's loops and words" with scenarios {
+  input = """
+    NARRADOR: Capítulo uno.
+    # Loop 09
+    ANA (OFF): Ayer — en la ce[a|na.
+    LUIS: [a|(risas) ¡Ya!
+    ana: Bueno.
+    # Loop 10
+    # Loop 9B, 00:04:31
+    ANA+: Me voy.
+    # Loop final
+    NARRADOR: …
+    """
+
+  stdout = "actor\tloops\twords\tin\nNARRADOR\t2\t2\tstart, 9B\nANA\t2\t7\t09, 9B\nLUIS\t1\t2\t09\n"
+  with_tool(() => {
+    expect run_command("loops", input: input) == CommandResult { stdout }
+    expect run_command("loops edit").stdout.ends_with("\nANA\t1\t3\tstart\nLUIS\t1\t1\tstart\n")
+  })
+}
+
+test "loops refuses a point's name that's used once in its loop" with scenarios {
+  input = "# Loop 1\nANA: Yo no [a|fui.\nLUIS: [a|¡Sí!\n# Loop 2\nEVA: [a|¡Basta!\n"
+  stderr = "<stdin>:5:6: no other bracket in loop 2 has the meeting point \"a\"\n"
+  with_tool(() => {
+    expect run_command("loops", input: input) == CommandResult { exit_code: 1, stderr }
   })
 }

@@ -6,8 +6,9 @@ import ./page
 import ./parts
 import ./samples {
   Item, Turn, Width, can_be_performed, columns, each_possible_script, items_of, margin_of, names,
-  points_of, random_turns, typed, without_brackets, without_directions, words_of,
+  points_of, random_turns, typed, without_brackets, without_directions, word_count, words_of,
 }
+import ./tally
 
 // What one actor sees on the page. A place is a bracket's block and column.
 data Seen { words: Text = "", places: List<(Int, Int)> = [] }
@@ -170,6 +171,16 @@ test "every short run of letters, marks, spaces and brackets is set rightly, and
     check_page(turns, printed)
     expect speeches_by_actor(editable.write(aligned.parse(printed)))
       == speeches_by_actor(typed(turns))
+  }
+}
+
+test "the words are counted rightly in every short run of letters, marks, spaces and brackets" {
+  for number in 1..=5 + 25 + 125 + 625 + 3125 + 15625 {
+    turns = short_script(number)
+    if turns[0].items.all(item => item is :space) { continue }
+
+    expect tally.write(editable.parse(typed(turns))).lines()[1]
+      == "ANA\t1\t{word_count(turns, 0)}\tstart"
   }
 }
 

@@ -6,7 +6,8 @@ import ./editable
 import ./model { check_page, notes_in, speeches_by_actor }
 import ./page
 import ./parts
-import ./samples { Turn, Width, can_be_performed, notes, random_turns, typed }
+import ./samples { Turn, Width, can_be_performed, names, notes, random_turns, typed, word_count }
+import ./tally
 
 // One loop, whose heading is a whole line, or nothing for the loop `start`.
 data Scene { name: Text, heading: Text, turns: List<Turn> = [], last_notes: Text = "" }
@@ -42,13 +43,12 @@ fn each_reel(first_seed: u16, check: fn(List<Scene>, Text)) {
 
 // Cuts a text at each heading, and returns what it has for each of the reel's loops.
 fn shares_of(reel: [Scene], text: Str) -> List<Text> {
-  var shares: List<Text> = [""]
+  var shares: List<Text> = List.filled(reel.size, ""), current = 0
   for line in text.lines() {
-    if reel.get(shares.size)?.heading == "{line}\n" { shares.push("") }
-    shares[shares.size - 1].add("{line}\n")
+    if reel.find_where(scene => scene.heading == "{line}\n") is some(index) { current = index }
+    shares[current].add("{line}\n")
   }
 
-  expect shares.size == reel.size
   shares
 }
 
@@ -58,10 +58,12 @@ test "each loop keeps its words, notes and overlaps, on the page and back" (
 ) {
   each_reel(seed, (reel, text) => {
     printed = page.write(editable.parse(text), width)
+    read_back = editable.write(aligned.parse(printed))
+    expect notes_in(printed.lines()) == notes_in(text.lines())
+    expect notes_in(read_back.lines()) == notes_in(text.lines())
     for index, share in shares_of(reel, printed) { check_page(reel[index].turns, share) }
-    for index, share in shares_of(reel, editable.write(aligned.parse(printed))) {
+    for index, share in shares_of(reel, read_back) {
       expect speeches_by_actor(share) == speeches_by_actor(reel[index].text())
-      expect notes_in(share.lines()) == notes_in(reel[index].text().lines())
       check_page(reel[index].turns, page.write(editable.parse(share), width))
     }
   })
@@ -83,5 +85,30 @@ test "a part has each loop's heading, notes, cues and words as if it stood alone
       expect parts.write(script, [actor], style)
         == "== {name} ==\n" + reel.map(scene => scene.share_of_part(name)).join("")
     }
+  })
+}
+
+// The actors in order of first appearance.
+fn cast_of(reel: [Scene]) -> List<Int> {
+  Set.of(reel.flat_map(scene => scene.turns.map(turn => turn.actor))).keys()
+}
+
+test "the table has each actor's words, and just the loops in which her part has a speech" (
+  seed: u16,
+) {
+  each_reel(seed, (reel, text) => {
+    script = editable.parse(text)
+    var expected = "actor\tloops\twords\tin\n"
+    for position, actor in cast_of(reel) {
+      var listed = List<Text>()
+      for index, share in shares_of(reel, parts.write(script, [position], style)) {
+        if share.contains("\n    ") { listed.push(reel[index].name) }
+      }
+
+      words = reel.sum(scene => word_count(scene.turns, actor))
+      expected.add("{names[actor]}\t{listed.size}\t{words}\t{listed.join(", ")}\n")
+    }
+
+    expect tally.write(script) == expected
   })
 }

@@ -226,6 +226,13 @@ pub fn words_of(turns: [Turn], actor: Int) -> Text {
   text.words().list().join(" ")
 }
 
+pub fn word_count(turns: [Turn], actor: Int) -> Int {
+  words_of(turns, actor)
+    .words()
+    .list()
+    .count(word => word.chars.any(char => not marks.has("{char}")))
+}
+
 pub fn without_brackets(text: Str) -> Text {
   text.replace("[", "").replace("]", "").words().list().join(" ")
 }

@@ -196,9 +196,9 @@ fn stem_of(word: [Atom], follows_word: Bool) -> (Int, Int) {
   if is_after_closing and follows_word { (0, 0) } else { (start, word.size) }
 }
 
-fn is_spoken(atom: Atom) -> Bool {
-  atom is :letters(text) and not text.chars.all(is_punctuation)
-}
+fn is_spoken(atom: Atom) -> Bool { atom is :letters(text) and has_more_than_punctuation(text) }
+
+pub fn has_more_than_punctuation(text: Str) -> Bool { not text.chars.all(is_punctuation) }
 
 fn is_punctuation(char: Char) -> Bool {
   char is '¿' | '¡' | '?' | '!' | ',' | '.' | ';' | ':' | '…' | '—' | '«' | '»' | '“' | '”' | '"'
