@@ -3,6 +3,7 @@ import cli
 import io
 import ./aligned
 import ./editable
+import ./order
 import ./page
 import ./parts
 import ./refusal { Refusal }
@@ -22,20 +23,26 @@ const default_width = 72
 type Positive = Int where it >= 1
 
 data Align {
+  loop_name: Text?,                 // print only the loop with this number, or "start"
   width: Positive = default_width,  // the page's width in columns
 }
 
 data Parts {
   actor: Text?,                     // print only this actor's part
   cue_words: Positive = 6,          // the most words to quote in a cue
+  loop_name: Text?,                 // print only the loop with this number, or "start"
   width: Positive = default_width,  // the page's width in columns
 }
 
 Command is cli.Cli
-Align is cli.Cli { width as "-w --width" }
-Parts is cli.Cli { actor as "-a --actor NAME", width as "-w --width" }
+Align is cli.Cli { loop_name as "--loop NUMBER", width as "-w --width" }
 
-data UnknownActor { name: Text, cast: List<Text> }
+Parts is cli.Cli {
+  actor as "-a --actor NAME", loop_name as "--loop NUMBER", width as "-w --width"
+}
+
+// An option asks for an actor or a loop that the script doesn't have.
+data NotInScript { message: Text }
 
 fn Command.file(self) -> cli.FileOrDash? {
   match self {
@@ -47,14 +54,21 @@ fn run(command: Command, input: Str) -> Text {
   match command {
     :unalign(_) => editable.write(aligned.parse(input))
     :align(_, options) => {
-      output = page.write(editable.parse(input), options.width)
+      script = editable.parse(input)
+      var output = page.write(script, options.width)
+      if chosen_loop(script, options.loop_name) is some(index) {
+        output = page.excerpt(output, index)
+      }
+
       warn_if_too_wide(output, options.width)
       output
     }
     :parts(_, options) => {
       script = editable.parse(input)
       style = parts.Style { width: options.width, cue_words: options.cue_words }
-      output = parts.write(script, chosen_actors(script, options.actor), style)
+      only_loop = chosen_loop(script, options.loop_name)
+      actors = chosen_actors(script, options.actor, only_loop)
+      output = parts.write(script, actors, style, only_loop)
       warn_if_too_wide(output, options.width)
       output
     }
@@ -62,10 +76,34 @@ fn run(command: Command, input: Str) -> Text {
   }
 }
 
-fn chosen_actors(script: Script, choice: Text?) -> List<Int> {
-  name = choice else return List.filled_by(script.actors.size, actor => actor)
-  actor = script.actors.find_where(each => source.actor_key(each) == source.actor_key(name))
-  [actor else fail UnknownActor { name, cast: script.actors }]
+fn chosen_loop(script: Script, choice: Text?) -> Int? {
+  name = try choice
+
+  // The whole file is checked, even if it lacks the loop or the actor that's asked for.
+  order.refuse_if_impossible(script)
+  script.find_loop(name) else fail NotInScript { message: "the script has no loop {name}" }
+}
+
+fn chosen_actors(script: Script, choice: Text?, only_loop: Int?) -> List<Int> {
+  var cast = List.filled_by(script.actors.size, actor => actor)
+  if only_loop is some(index) {
+    loops_by_actor = tally.loops_by_actor(script)
+    cast.retain(actor => loops_by_actor[actor].has(index))
+  }
+
+  name = choice else return cast
+  key = source.actor_key(name)
+  actor = cast.first_where(each => source.actor_key(script.actors[each]) == key) else {
+    message: Text = if only_loop is some(index) {
+      "{name} has no speech in loop {script.loops[index].name}"
+    } else {
+      "{name} isn't in the cast ({script.actors.join(", ")})"
+    }
+
+    fail NotInScript { message }
+  }
+
+  [actor]
 }
 
 fn warn_if_too_wide(output: Str, width: Int) {
@@ -93,9 +131,7 @@ fn main() -> u8 {
   output = run(command, input) catch e {
     return match e {
       Refusal(refused) => complain(1, refused.report(name))
-      UnknownActor(actor) => {
-        complain(2, "overlap: {actor.name} isn't in the cast ({actor.cast.join(", ")})")
-      }
+      NotInScript(missing) => complain(2, "overlap: {missing.message}")
     }
   }
 

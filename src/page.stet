@@ -1,6 +1,7 @@
 // Prints a script in the aligned notation.
 import unicode { display_width }
 import ./layout { Row }
+import ./loops
 import ./proofreader
 import ./script { Script, tie }
 import ./rules
@@ -22,6 +23,19 @@ pub fn write(script: Script, width: Int) -> Text {
   found = proofreader.find_brackets(script, text) else panic("the page's words aren't the script's")
   if not rules.check_columns(script.pieces, found) { panic("the page's brackets are out of line") }
   text
+}
+
+// Returns the lines that one loop has on a whole page, less any blank ones at the end.
+pub fn excerpt(page: Str, loop_index: Int) -> Text {
+  var lines = List<Str>(), headings = 0
+  for line in page.lines() {
+    if loops.number_in(line) is not none { headings += 1 }
+    if headings == loop_index { lines.push(line) }
+  }
+
+  while lines.last() == "" { _ = lines.pop() }
+
+  lines.map(line => "{line}\n").join("")
 }
 
 fn typeset(script: Script, spots: [rules.Spot], margin: Int) -> Text {

@@ -7,14 +7,22 @@ import ./script { Script, Speech, tie }
 
 pub data Style { width: Int, cue_words: Int }
 
-pub fn write(script: Script, actors: [Int], style: Style) -> Text {
+pub fn write(script: Script, actors: [Int], style: Style, only_loop: Int? = none) -> Text {
   entrances = cues.entrances(script)
-  actors.map(actor => write_part(script, entrances, actor, style)).join("\n\n")
+  actors.map(actor => write_part(script, entrances, actor, style, only_loop)).join("\n\n")
 }
 
-fn write_part(script: Script, entrances: [List<Entrance>], actor: Int, style: Style) -> Text {
+fn write_part(
+  script: Script,
+  entrances: [List<Entrance>],
+  actor: Int,
+  style: Style,
+  only_loop: Int?,
+) -> Text {
   var text = "== {script.actors[actor]} ==\n", nearest = List<Text>(), last_loop = 0
   for index, speech in script.speeches {
+    if only_loop is some(wanted) and speech.loop_index != wanted { continue }
+
     // The nearest notes above a speech, such as a timecode, tell the actor where it is.
     if not speech.notes.is_empty() { nearest = speech.notes }
     if speech.actor != actor { continue }

@@ -112,3 +112,24 @@ test "the table has each actor's words, and just the loops in which her part has
     expect tally.write(script) == expected
   })
 }
+
+test "a retake has its loop's share of the page and of each part" (seed: u16, width: Width) {
+  each_reel(seed, (reel, text) => {
+    script = editable.parse(text)
+    printed = page.write(script, width)
+    shares = shares_of(reel, printed)
+    for index, scene in reel {
+      if scene.name == "start" and scene.turns.is_empty() {
+        expect script.find_loop("start") is none
+        continue
+      }
+
+      expect script.find_loop(scene.name) == index
+      expect page.excerpt(printed, index) == "{shares[index].trim_end()}\n"
+      for actor, name in script.actors {
+        expect parts.write(script, [actor], style, index)
+          == "== {name} ==\n{scene.share_of_part(name)}"
+      }
+    }
+  })
+}

@@ -76,6 +76,13 @@ pub fn Script.speech_of(self, piece: Int) -> read Speech { @speeches[@pieces[pie
 
 pub fn Script.loop_of(self, piece: Int) -> Int { @speech_of(piece).loop_index }
 
+// There's only a loop `start` if it has a speech.
+pub fn Script.find_loop(self, name: Str) -> Int? {
+  key = loops.key_of(name)
+  index = try @loops.find_where(each => loops.key_of(each.name) == key)
+  if index > 0 or @speeches.first()?.loop_index == 0 { index } else { none }
+}
+
 // What stands before a speech's colon, such as "ANA" or "ANA (OFF)".
 pub fn Script.label(self, speech: Speech) -> Text {
   name = @actors[speech.actor]
