@@ -52,7 +52,22 @@ for script in monologue chain chorus narration; do
 
   overlap parts $script > parts
   [ "$(grep -c '^> ' parts)" -gt $count ]
+  [ "$(overlap loops $script | sed 1d | cut -f 4 | uniq)" = start ]
 done
+
+# Every loop has the same point's name and continues the same actor, and an empty loop follows it.
+awk -v count=$count 'BEGIN {
+  print "ANA (OFF): hola"
+  for (i = 1; i <= count; i++) {
+    printf "# Loop %d\nANA+: ya [a|voy\nVOZ %d: [a|corre\n# Loop %dB\n", i, i % 50, i
+  }
+}' > reel
+overlap loops reel > table
+[ "$(grep '^ANA' table | cut -f 2,3 | tr '\t' ' ')" = "$((count + 1)) $((2 * count + 1))" ]
+overlap align reel | overlap unalign | overlap loops | cmp table -
+[ "$(overlap parts reel | grep -c '^> at the start$')" = $((count + 1)) ]
+[ "$(overlap align reel --loop $count | wc -l)" -eq 4 ]
+[ "$(overlap parts reel --loop $count | grep -c "^# Loop $count$")" = 2 ]
 
 # One actor has a different direction for each speech, and they're all in the one part.
 awk -v count=$count 'BEGIN { for (i = 1; i <= count; i++) printf "ANA (toma %d): ya voy\n", i }' > takes
