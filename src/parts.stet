@@ -19,7 +19,7 @@ fn write_part(
   style: Style,
   only_loop: Int?,
 ) -> Text {
-  var text = "== {script.actors[actor]} ==\n", nearest = List<Text>(), last_loop = 0
+  var text = "== {script.actors[actor]} ==\n", nearest: [Text] = [], last_loop = 0
   for index, speech in script.speeches {
     if only_loop is some(wanted) and speech.loop_index != wanted { continue }
 
@@ -34,7 +34,7 @@ fn write_part(
 
     last_loop = speech.loop_index
     for note in loops.below_headings(nearest) { text.add("{note}\n") }
-    nearest.clear()
+    nearest = []
     text.add(write_speech(script, speech, entrances[index], style))
   }
 
