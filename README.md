@@ -1,6 +1,6 @@
 # overlap
 
-Keeps overlapping dialogue lined up through translation and changes of page width. It turns vertically aligned brackets into named meeting points that survive editing, rebuilds the aligned script at any width, and prints each actor's part with its cues.
+Keeps overlapping dialogue lined up through translation and changes of page width. It turns vertically aligned brackets into named meeting points that survive editing, rebuilds the aligned script at any width, prints each actor's part with its cues, and counts each actor's loops and words.
 
 Build it with `stet release -o out/overlap`. Each command reads a UTF-8 file, or standard input, and prints to standard output.
 
@@ -69,36 +69,57 @@ $ printf 'ANA: El [color|rojo [cosa|coche\nLUIS: [cosa|¿Cuál? [color|¡No!\n' 
   LUIS reaches "cosa" (line 2, column 7) before "color" (line 2, column 20)
 ```
 
-The exit code is 1 for a refused script, 2 for a wrong option or unreadable input, and 3 if output was lost.
+The exit code is 1 for a refused script, 2 for a wrong option, an unknown actor or loop, or unreadable input, and 3 if output was lost.
+
+## Loops
+
+A note such as `# Loop 12A, 00:04:31` is a heading: `#`, `loop` in any case, a space or a tab, and a number. The number is a digit and any digits and letters A to Z straight after it, so `# Loop final` is an ordinary note. Numbers are printed as typed and compared without their case or leading zeros, and every command refuses a repeated one.
+
+A loop runs down to the next heading, and may be empty. Whatever precedes any heading is the loop `start`, if it has a speech. Each loop stands alone, and no speech, overlap or cue reaches into another. A part has a loop's heading above the actor's first speech in it, and an entrance with nothing before it in its loop is `at the start`.
+
+`loops` reads an editable script, and prints a tab-separated table:
+
+```
+$ out/overlap loops out/cena.edit
+actor	loops	words	in
+ANA	1	8	12
+LUIS	1	9	12
+MAMÁ	1	7	12
+```
+
+A word counts once, whatever brackets are inside it. A word of nothing but punctuation doesn't count, nor does the direction after a name. `(risas)` within a speech does.
+
+For a retake, `align` and `parts` take `--loop 12A` or `--loop start`, and still check the whole file. `align` prints the lines that the loop has on the whole page. `parts` prints that loop's share of each part, for the actors who have a speech in it.
 
 ## The notations
 
 In both:
 - `NAME:` begins a speech. A line indented past the name continues it, and so does a later `NAME+:`.
 - A name may end with a direction for that one speech, as in `ANA (OFF):`. The actor is the text before the first `(`, so two actors' names must differ outside parentheses: `GUARDIA (1)` and `GUARDIA (2)` are one actor. A name with nothing before its `(`, such as `(TODOS)`, has no direction.
-- `ANA+:` continues her latest speech, whatever its direction. `ANA (OFF)+:` is refused unless that speech has the same direction, ignoring case.
+- `ANA+:` continues her latest speech, whatever its direction. `ANA (OFF)+:` is refused unless that speech has the same direction, ignoring case. If that speech is in an earlier loop, a new one begins with its direction.
 - A line that begins with `#` is a note, such as a heading or a timecode, and is kept as it is.
 - Square brackets only mark overlaps, so put directions in parentheses. A `[` needs no `]`, and either may fall inside a word.
 - A word keeps its punctuation, which is any of `¿ ¡ ? ! , . ; : … — « » “ ” " ( )`. A bracket with only those marks before it in its word moves to the word's start, and one with only marks after it moves to the word's end. So `¿[cómo` is read as `[¿cómo`, and `[No], claro` as `[No,] claro`.
 - Marks straight after a `]`, with nothing else in their word, join the speech's previous word. So `[No   ], claro` is read as `[No,] claro` too.
 
 In an aligned script:
-- Blank lines separate blocks. All the brackets in one column of one block mark the same moment, whichever way they face. The column that counts is the one where a bracket was typed.
+- Blank lines and headings separate blocks. All the brackets in one column of one block mark the same moment, whichever way they face. The column that counts is the one where a bracket was typed.
 - A `[` has to line up with another bracket. A `]` may stand alone.
 - Dots pad a word that spaces would split, as in `[cul···]pa`. So no word may end with `·`.
 
 In an editable script:
-- Brackets are written `[name|` and `|name]`. A name is any one word, and stands for one moment in the whole file.
-- A name that's used just once is refused, as a likely typo. `|]` is a `]` that meets nobody.
+- Brackets are written `[name|` and `|name]`. A name is any one word, and stands for one moment in its loop. Other loops may reuse it.
+- A name that's used just once in a loop is refused, as a likely typo. `|]` is a `]` that meets nobody.
 
 ## Limits that can mislead
 
 Each of these can give a wrong result with no warning:
 - **A `]` that's been knocked out of line** is kept, and meets nobody, so its meeting point is lost. Only a `[` has to line up.
 - **`[risas]` above or below another bracket** is read as an overlap, if its `[` shares that bracket's column. Anywhere else it's refused. Write `(risas)`.
-- **Overlaps with no blank line between them** are one block, so brackets that share a column by chance become one moment. That's only refused if it makes the order impossible.
+- **Overlaps with no blank line or heading between them** are one block, so brackets that share a column by chance become one moment. That's only refused if it makes the order impossible.
 - **Speeches listed out of turn** are moved to fit their meeting points. Only each actor's own order is binding, so an answer can come out ahead of its question.
-- **A note above `NAME+:`** moves down to the next new speech, or to the end if there's none. The continued words stay under the earlier heading or timecode.
+- **A note above `NAME+:`** moves down to the loop's next new speech, or to its end if there's none. The continued words stay under the earlier note or timecode.
+- **A mistyped heading,** such as `# Loop12` or `# Loop: 12`, is an ordinary note, so its speeches count toward the loop above. So do those below a heading that's indented past the name on the line above, which is read as that speech's words.
 
 ## What's proved, and what's tested
 
@@ -106,14 +127,15 @@ Every proof starts from the script as it was read, so none covers the reading of
 
 **Checked on every run.** If one of these checks fails, the program stops with exit code 101 and prints no script.
 - `align` and `parts` check the positions that they've worked out. The check is proved to pass exactly when each actor's words go in order, from left to right and then down, and two brackets have the same column in the same group of lines just when they mark the same moment.
-- `align` then proofreads its finished text. Each actor's words have to be there in order, under that actor's name and their speech's direction, with nothing added but notes. The brackets' columns and blocks are measured from the text, and have to pass the same proved check. The code that finds the words and measures the columns is only tested. It doesn't check the notes, the indentation or the width.
-- `parts` checks that a speech's entrances divide up the whole speech.
+- `align` then proofreads its finished text. Each actor's words have to be there in order, under that actor's name, their speech's direction and their loop's heading, with nothing added but notes. The brackets' columns and blocks are measured from the text, and have to pass the same proved check. The code that finds the words and measures the columns is only tested. It doesn't check other notes, an empty loop's heading, the indentation or the width.
+- `parts` checks that a speech's entrances divide up the whole speech, and that each cue comes from the speech's own loop.
 - The brackets blamed for an impossible order are checked before they're named. If they pass, it's proved that no positions could keep the rules, so a possible order is never called impossible.
 
-None of these looks at the order of different actors' speeches where no bracket ties them, or at the text that `unalign` and `parts` print.
+None of these looks at the order of different actors' speeches where no bracket ties them, at the text that `unalign`, `parts` and `loops` print, or at which lines `--loop` picks.
 
 **Proved outright.**
 - Positions that pass are gathered into rows and blocks that leave out no word, keep each actor's order, and put two brackets in one block and column just when they mark the same moment. That stops short of turning the rows into text.
+- The list of an actor's loops has just those in which she has a speech, each once and in the script's order. Counting her words, printing the table, and its agreeing with her printed part are only tested.
 - Shortening a circle of meeting points leaves a circle, in which no actor appears twice. Finding the circle, and wording the refusal, are only tested.
 - When a cue is picked from a list of candidates during an overlap, it's one that ends last. That doesn't make it the right cue: which words are in the list, and where each ends, are only tested.
 
@@ -122,6 +144,8 @@ None of these looks at the order of different actors' speeches where no bracket 
 - Both notations are read rightly, including random pages with tabs, uneven margins and continued lines.
 - A word keeps its punctuation, wherever the brackets are. That's also tried on every run of up to six letters, marks, spaces and brackets.
 - A page reads back with the same words, directions, notes and overlaps.
+- Each loop keeps its own words and overlaps through `align` and `unalign`, and its share of a part is what it would have as a script by itself, under its heading.
+- `--loop` prints just that loop's share of the page or of the parts.
 - A refusal gives the right actors, points, lines and columns.
 - Speeches are heard in the order that they're listed, unless an overlap spans them, and nobody talks over one that meets nobody.
 - No line of a page or a part is too wide, unless it can't be broken.
