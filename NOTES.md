@@ -1,13 +1,13 @@
 # Notes
 
 ## Open questions
-None.
+- May a compact page keep a blank line between two overlaps? The ticket has `--compact` leave out all but those above headings. But only a blank line or a heading ends a block, so brackets that mark different moments in one column would then look like one moment, and `unalign` would join them or refuse the page. That breaks rules 1 and 4, so a blank line stays in just those places.
 
 ## Rules that must always hold
 1. Brackets that mark the same moment share a column in the same block, and no other brackets do.
 2. Each actor's words keep their order, and none is lost, added or given to someone else.
 3. Meeting points that demand an impossible order are refused, with the speeches involved named. No possible order is refused.
-4. An aligned script, at any width, reads back with the same words and the same overlaps.
+4. An aligned script, at any width and compact or not, reads back with the same words and the same overlaps.
 5. No line runs past the page's width, unless it holds something that can't be broken to fit.
 6. An actor's part has all of that actor's words, in order, whatever directions follow the name, and a cue for every entrance.
 7. A direction stays with its own speech through `align` and `unalign`, at any width.
@@ -15,6 +15,7 @@ None.
 9. Every word stays in the loop where it was typed, through `align` and `unalign` at any width, and in every part.
 10. No overlap and no cue reaches from one loop into another.
 11. The table of `loops` lists a loop for an actor exactly when her part has a speech in it.
+12. Blank lines aside, the compact page is the usual page, line for line.
 
 ## Other rules
 - Names of actors and of points ignore case, but not accents. The first spelling is the one that's printed.
@@ -37,5 +38,7 @@ None.
 - A speech that follows an overlap is cued by whichever other actor's words end last, wherever the closing brackets are. An actor who speaks twice running in a loop is cued by their own words.
 - Besides a loop's heading, a part shows only the nearest notes above each of its speeches, from that speech's loop. Notes above the first heading are never part of its loop, even if there's no loop `start`.
 - The marks that `loops` doesn't count as a word are those that README.md lists as punctuation. Anything else between spaces counts, even a lone `-` or an invisible character.
+- `# Loop 12.1` and `# Loop 12.2` are both loop 12, so a script with both is refused for the repeat.
 - `--loop` compares its number as headings do, and takes `start` in any case. `start` is unknown unless a speech comes before every heading.
 - With `--loop`, a refused script gives exit code 1 even if the loop or the actor is unknown too, and the warning about wide lines counts just those that are printed.
+- A compact page keeps as few blank lines as rule 1 allows. Each is as far down as it can be, but above any notes that lead into the block below it. A line that holds only an invisible word isn't blank.
