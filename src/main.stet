@@ -23,6 +23,7 @@ const default_width = 72
 type Positive = Int where it >= 1
 
 data Align {
+  compact: Bool,                    // leave out blank lines, unless they part loops or overlaps
   loop_name: Text?,                 // print only the loop with this number, or "start"
   width: Positive = default_width,  // the page's width in columns
 }
@@ -55,7 +56,7 @@ fn run(command: Command, input: Str) -> Text {
     :unalign(_) => editable.write(aligned.parse(input))
     :align(_, options) => {
       script = editable.parse(input)
-      var output = page.write(script, options.width)
+      var output = page.write(script, options.width, options.compact)
       if chosen_loop(script, options.loop_name) is some(index) {
         output = page.excerpt(output, index)
       }

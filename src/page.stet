@@ -1,12 +1,13 @@
 // Prints a script in the aligned notation.
 import unicode { display_width }
+import ./compact
 import ./layout { Row }
 import ./loops
 import ./proofreader
 import ./script { Script, tie }
 import ./rules
 
-pub fn write(script: Script, width: Int) -> Text {
+pub fn write(script: Script, width: Int, is_compact: Bool = false) -> Text {
   claim if succeeds {
     proofreader.find_brackets(script, result) is some(found)
       and found.size == script.pieces.size
@@ -19,7 +20,9 @@ pub fn write(script: Script, width: Int) -> Text {
 
   widest_label = script.speeches.map(speech => display_width(script.label(speech))).max() else 0
   margin = widest_label + "+: ".size
-  text = typeset(script, layout.place(script, width - margin), margin)
+  var text = typeset(script, layout.place(script, width - margin), margin)
+  if is_compact { text = joined(compact.close_up(text.lines())) }
+
   found = proofreader.find_brackets(script, text) else panic("the page's words aren't the script's")
   if not rules.check_columns(script.pieces, found) { panic("the page's brackets are out of line") }
   text
@@ -35,8 +38,10 @@ pub fn excerpt(page: Str, loop_index: Int) -> Text {
 
   while lines.last() == "" { _ = lines.pop() }
 
-  lines.map(line => "{line}\n").join("")
+  joined(lines)
 }
+
+fn joined(lines: [Str]) -> Text { lines.map(line => "{line}\n").join("") }
 
 fn typeset(script: Script, spots: [rules.Spot], margin: Int) -> Text {
   proved require rules.is_faithful(script.pieces, spots)
