@@ -133,3 +133,52 @@ test "a retake has its loop's share of the page and of each part" (seed: u16, wi
     }
   })
 }
+
+// What unalign makes of a page, or none if it's refused.
+fn unaligned(printed: Str) -> Text? {
+  script = aligned.parse(printed) catch _ { return none }
+  editable.write(script)
+}
+
+test "a compact page has the usual page's lines and overlaps, and so has a retake" (
+  seed: u16,
+  width: Width,
+) {
+  each_reel(seed, (reel, text) => {
+    script = editable.parse(text)
+    usual = page.write(script, width)
+    compact = page.write(script, width, is_compact: true)
+    expect compact.lines().filter(line => line != "") == usual.lines().filter(line => line != "")
+    expect unaligned(compact) == editable.write(aligned.parse(usual))
+    for index, share in shares_of(reel, compact) {
+      check_page(reel[index].turns, share)
+      if share != "" {
+        expect page.excerpt(compact, index) == "{share.trim_end()}\n"
+      }
+    }
+  })
+}
+
+test "a compact page has a blank line above each heading, and no other that it could do without" (
+  seed: u16,
+  width: Width,
+) {
+  each_reel(seed, (reel, text) => {
+    script = editable.parse(text)
+    usual = page.write(script, width)
+    compact = page.write(script, width, is_compact: true)
+    meaning = unaligned(compact)
+    lines = compact.lines()
+    expect lines.first() != "" and lines.last() != ""
+    for index in 1..lines.size {
+      if reel.any(scene => scene.heading == "{lines[index]}\n") {
+        expect lines[index - 1] == ""
+      } else if lines[index - 1] == "" {
+        expect usual.contains("{lines[index - 2]}\n\n{lines[index]}\n")
+        expect unaligned((lines[..index - 1] + lines[index..]).join("\n")) != meaning
+      }
+    }
+
+    expect not compact.contains("\n\n\n")
+  })
+}

@@ -48,6 +48,8 @@ for script in monologue chain chorus narration; do
     overlap align $script --width $width > page
     overlap unalign page > back
     cmp $script back
+    overlap align $script --width $width --compact > compact
+    overlap unalign compact | cmp $script -
   done
 
   overlap parts $script > parts
@@ -67,12 +69,16 @@ overlap loops reel > table
 overlap align reel | overlap unalign | overlap loops | cmp table -
 [ "$(overlap parts reel | grep -c '^> at the start$')" = $((count + 1)) ]
 [ "$(overlap align reel --loop $count | wc -l)" -eq 4 ]
+[ "$(overlap align reel --loop $count --compact | wc -l)" -eq 3 ]
+[ "$(overlap align reel --compact | grep -c '^$')" = $((2 * count)) ]
 [ "$(overlap parts reel --loop $count | grep -c "^# Loop $count$")" = 2 ]
 
 # One actor has a different direction for each speech, and they're all in the one part.
 awk -v count=$count 'BEGIN { for (i = 1; i <= count; i++) printf "ANA (toma %d): ya voy\n", i }' > takes
 overlap align takes > page
 overlap unalign page | grep . | cmp takes -
+overlap align takes --compact > compact
+grep . page | cmp compact -
 [ "$(overlap parts takes --actor ana | grep -c '^    (toma [0-9]*) ya voy$')" = $count ]
 
 # Each comma has to pass all the brackets before it to reach its word.
@@ -84,6 +90,10 @@ awk -v count=$count 'BEGIN {
 overlap unalign commas > back
 grep -q '^ANA: no,,*\(|]\)*$' back
 [ "$(tr -cd , < back | wc -c)" -eq $((10 * count)) ]
+
+# One line holds all those brackets, so measuring each from the line's start would be slow.
+overlap align back --width 1000000 > page
+overlap align back --width 1000000 --compact | cmp page -
 
 # Closing the chain makes a circle through every speech, of which a few are enough to name.
 echo 'FIN: [m1|otra vez' >> chain
