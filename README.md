@@ -91,6 +91,33 @@ A word counts once, whatever brackets are inside it. A word of nothing but punct
 
 For a retake, `align` and `parts` take `--loop 12A` or `--loop start`, and still check the whole file. `align` prints the lines that the loop has on the whole page. `parts` prints that loop's share of each part, for the actors who have a speech in it.
 
+## A compact page
+
+For the booth, `align --compact` prints the same lines on less paper. It works with `--width` and `--loop`.
+
+```
+$ out/overlap align out/cena.edit --width 40 --compact
+# Loop 12, 00:04:31
+ANA:   Yo nunca dije que [fuera tu
+LUIS:                    [¡Claro que sí
+ANA+:  culpa, Luis.]
+LUIS+: lo dijiste! ] Ayer, en la ce[na.
+MAMÁ:                              [¡Ya!
+MAMÁ:  Siéntense, que se enfría el mole.
+```
+
+It has a blank line in just two places:
+- Above each heading, unless that's the first line printed.
+- Where brackets that mark different moments would otherwise share a column in one block, and be read as one moment. So `unalign` reads a compact page just as it does the usual one.
+
+```
+ANA:  [¡Ay!
+EVA:  [¡Uy!
+
+ANA:  [Perdón.
+EVA:  [Pasa.
+```
+
 ## The notations
 
 In both:
@@ -127,7 +154,7 @@ Every proof starts from the script as it was read, so none covers the reading of
 
 **Checked on every run.** If one of these checks fails, the program stops with exit code 101 and prints no script.
 - `align` and `parts` check the positions that they've worked out. The check is proved to pass exactly when each actor's words go in order, from left to right and then down, and two brackets have the same column in the same group of lines just when they mark the same moment.
-- `align` then proofreads its finished text. Each actor's words have to be there in order, under that actor's name, their speech's direction and their loop's heading, with nothing added but notes. The brackets' columns and blocks are measured from the text, and have to pass the same proved check. The code that finds the words and measures the columns is only tested. It doesn't check other notes, an empty loop's heading, the indentation or the width.
+- `align` then proofreads its finished text, compact or not. Each actor's words have to be there in order, under that actor's name, their speech's direction and their loop's heading, with nothing added but notes. The brackets' columns and blocks are measured from the text, and have to pass the same proved check. The code that finds the words and measures the columns is only tested. It doesn't check other notes, an empty loop's heading, the indentation, the width, or whether a blank line is needed.
 - `parts` checks that a speech's entrances divide up the whole speech, and that each cue comes from the speech's own loop.
 - The brackets blamed for an impossible order are checked before they're named. If they pass, it's proved that no positions could keep the rules, so a possible order is never called impossible.
 
@@ -135,6 +162,7 @@ None of these looks at the order of different actors' speeches where no bracket 
 
 **Proved outright.**
 - Positions that pass are gathered into rows and blocks that leave out no word, keep each actor's order, and put two brackets in one block and column just when they mark the same moment. That stops short of turning the rows into text.
+- Closing up a page's lines for `--compact` adds, drops, changes and moves none but blank ones. Cutting the page into lines and joining them again, and which blank lines it has, are only tested.
 - The list of an actor's loops has just those in which she has a speech, each once and in the script's order. Counting her words, printing the table, and its agreeing with her printed part are only tested.
 - Shortening a circle of meeting points leaves a circle, in which no actor appears twice. Finding the circle, and wording the refusal, are only tested.
 - When a cue is picked from a list of candidates during an overlap, it's one that ends last. That doesn't make it the right cue: which words are in the list, and where each ends, are only tested.
@@ -146,6 +174,7 @@ None of these looks at the order of different actors' speeches where no bracket 
 - A page reads back with the same words, directions, notes and overlaps.
 - Each loop keeps its own words and overlaps through `align` and `unalign`, and its share of a part is what it would have as a script by itself, under its heading.
 - `--loop` prints just that loop's share of the page or of the parts.
+- A compact page reads back as the usual page does. It has one blank line above each heading that isn't its first line, and no other that it could do without.
 - A refusal gives the right actors, points, lines and columns.
 - Speeches are heard in the order that they're listed, unless an overlap spans them, and nobody talks over one that meets nobody.
 - No line of a page or a part is too wide, unless it can't be broken.
