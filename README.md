@@ -150,22 +150,25 @@ Each of these can give a wrong result with no warning:
 
 ## What's proved, and what's tested
 
-Every proof starts from the script as it was read, so none covers the reading of either notation. The rules that they use are in src/rules.stet.
+The proofs and checks all start from the script as the program read it. The reading is only tested, so a misread name, word, bracket or heading would pass them all. The rules that they use are in src/rules.stet.
 
 **Checked on every run.** If one of these checks fails, the program stops with exit code 101 and prints no script.
-- `align` and `parts` check the positions that they've worked out. The check is proved to pass exactly when each actor's words go in order, from left to right and then down, and two brackets have the same column in the same group of lines just when they mark the same moment.
-- `align` then proofreads its finished text, compact or not. Each actor's words have to be there in order, under that actor's name, their speech's direction and their loop's heading, with nothing added but notes. The brackets' columns and blocks are measured from the text, and have to pass the same proved check. The code that finds the words and measures the columns is only tested. It doesn't check other notes, an empty loop's heading, the indentation, the width, or whether a blank line is needed.
+- `align` and `parts` work out a position for each word, and then check two rules. Each actor's words go in order, from left to right and then down. Two brackets share a column in one group of lines if they mark the same moment, and otherwise they don't. The check is proved to pass exactly when both rules hold.
+- `align` then proofreads the whole page, compact or not. Each actor's words have to be there in order, under the right name, direction and loop number, with nothing added but notes. The brackets, as printed, have to pass the proved check of their columns. The code that finds the words and measures the columns is only tested.
 - `parts` checks that a speech's entrances divide up the whole speech, and that each cue comes from the speech's own loop.
-- The brackets blamed for an impossible order are checked before they're named. If they pass, it's proved that no positions could keep the rules, so a possible order is never called impossible.
+- Before any command calls an order impossible, it checks the brackets that it blames. It's proved that no page could keep the two rules for brackets that pass, so a possible order is never called impossible. That every impossible order is refused, and that the message names the right speeches, are only tested.
 
-None of these looks at the order of different actors' speeches where no bracket ties them, at the text that `unalign`, `parts` and `loops` print, or at which lines `--loop` picks.
+These checks don't look at:
+- the order of different actors' speeches, where no bracket ties them
+- a page's notes and timecodes, an empty loop's heading, the indentation, the width, or whether a blank line is needed
+- the text that `unalign`, `parts` and `loops` print, or which lines `--loop` picks
 
 **Proved outright.**
-- Positions that pass are gathered into rows and blocks that leave out no word, keep each actor's order, and put two brackets in one block and column just when they mark the same moment. That stops short of turning the rows into text.
-- Closing up a page's lines for `--compact` adds, drops, changes and moves none but blank ones. Cutting the page into lines and joining them again, and which blank lines it has, are only tested.
+- Sorting the checked positions into the usual page's lines and blocks loses no word, and keeps both rules. Printing those lines is left to the proofreading.
+- The step that closes up a page for `--compact` adds, drops, changes or moves no line but a blank one. Which blank lines it leaves, and splitting the page into lines and joining them again, are only tested.
 - The list of an actor's loops has just those in which she has a speech, each once and in the script's order. Counting her words, printing the table, and its agreeing with her printed part are only tested.
-- Shortening a circle of meeting points leaves a circle, in which no actor appears twice. Finding the circle, and wording the refusal, are only tested.
-- When a cue is picked from a list of candidates during an overlap, it's one that ends last. That doesn't make it the right cue: which words are in the list, and where each ends, are only tested.
+- An impossible order is a circle of meeting points, each due before the next. Cutting that circle down for the message leaves one that's still impossible, and has no actor twice.
+- Of the words that are considered for a cue during an overlap, one that ends last is picked. Which words are considered, where each ends, and so whether the cue is right, are only tested.
 
 **Only tested,** on examples and on random scripts against plain models. The scripts have combining accents, wide and invisible characters, punctuation, directions, notes and lone brackets.
 - The checks above never fail, so each script is either set or refused.
