@@ -620,3 +620,29 @@ test "only align has --compact, and it takes no value" with scenarios {
     expect run_command("align --help").stdout.contains("--compact")
   })
 }
+
+test "a colon in a direction doesn't end the name" with scenarios {
+  input = """
+    # Loop 1
+    ANA: Hola.
+    # Loop 2
+    ANA (al teléfono: bajito): Soy yo: Ana.
+    LUIS (a las 10:30 (OFF): grita): ¡Ya!
+    ANA (al teléfono: bajito)+: Abre.
+    """
+
+  stdout = "actor\tloops\twords\tin\nANA\t2\t5\t1, 2\nLUIS\t1\t1\t2\n"
+  with_tool(() => {
+    expect run_command("loops", input: input) == CommandResult { stdout }
+  })
+}
+
+test "every command refuses a direction that isn't closed, or doesn't end the name" with scenarios {
+  command = each("unalign", "align", "parts", "loops")
+  label = each("ANA (OFF", "ANA (OFF) bajito")
+  with_tool(() => {
+    result = run_command(command, input: "ANA:  Hola.\n\n{label}: Adiós.\n")
+    expect result.exit_code == 1 and result.stdout == ""
+    expect result.stderr.starts_with("<stdin>:3:1: ") and result.stderr.contains("direction")
+  })
+}
