@@ -3,7 +3,7 @@
 import ./editable
 import ./page
 import ./parts
-import ./samples { columns, each_possible_script, names, typed, without_directions }
+import ./samples { columns, each_possible_script, label_of, names, typed, without_directions }
 
 // A bracket or a run of letters.
 data Token {
@@ -49,7 +49,7 @@ fn Sheet.new(printed: Str) -> Sheet {
     if line.is_empty() or line.starts_with(" ") { band += 1 }
     if line.is_empty() or line.starts_with("#") { continue }
 
-    label = if line.starts_with(" ") { "" } else { line[..line.find_or_end(':') + 1] }
+    label = if line.starts_with(" ") { "" } else { line[..label_of(line).size + 1] }
     if names.find_where(name => label.starts_with(name)) is some(named) { actor = named }
     if not label.is_empty() and not label.ends_with("+:") { speeches[actor] = row }
     for index, token in tokens_in(line, label.size) {

@@ -5,8 +5,8 @@ import ./editable
 import ./page
 import ./parts
 import ./samples {
-  Item, Turn, Width, can_be_performed, columns, each_possible_script, items_of, margin_of, names,
-  points_of, random_turns, typed, without_brackets, without_directions, word_count, words_of,
+  Item, Turn, Width, can_be_performed, columns, each_possible_script, items_of, label_of, margin_of,
+  names, points_of, random_turns, typed, without_brackets, without_directions, word_count, words_of,
 }
 import ./tally
 
@@ -26,7 +26,7 @@ fn seen_by(name: Str, printed: Str) -> Seen {
       if byte is '[' | ']' { seen.places.push((block, columns(line[..at]))) }
     }
 
-    words = if is_named { line.cut(':').1 else panic("it has a name") } else { line }
+    words = if is_named { line[label_of(line).size + 1..] } else { line }
     seen.words.add(words.trim() + if line.ends_with("·") { "" } else { " " })
   }
 
@@ -43,7 +43,7 @@ fn check_labels(turns: [Turn], printed: Str) {
     own = turns.filter(turn => turn.actor == actor)
     var begun = 0
     for line in printed.lines().filter(line => line.starts_with(name)) {
-      label = line.cut(':').0
+      label = label_of(line)
       if not label.ends_with("+") { begun += 1 }
       expect label.trim_suffix("+") == own[begun - 1].label()
     }

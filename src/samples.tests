@@ -14,7 +14,15 @@ pub type Width = Int where 1 <= it <= 100
 
 pub const names: List<Text> = ["ANA", "ÑU", "TI\u{301}A LOLA", "D", "山田太郎"]
 
-pub const directions: List<Text> = ["(OFF)", "(ri\u{301}e)", "(y (漢) z)"]
+pub const directions: List<Text> = ["(OFF)", "(ri\u{301}e)", "(y (漢) z)", "(1:2 (a:):)"]
+
+// What stands before the colon, on a line of a page that begins with a name.
+pub fn label_of(line: Str) -> Str {
+  name = names.first_where(each => line.starts_with(each)) else panic("it has a name")
+  direction = directions.first_where(each => line.starts_with("{name} {each}"))
+  end = name.size + if direction is some(given) { 1 + given.size } else { 0 }
+  line[..end + line[end..].find_or_end(':')]
+}
 
 pub fn random_direction(edit rng: random.Rng) -> Text? {
   if rng.below(4) == 0 { directions[rng.below(directions.size)] } else { none }

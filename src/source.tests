@@ -50,6 +50,38 @@ test "any other name with parentheses is all actor" {
   expect speakers("{name}: x") == ["{name}|"]
 }
 
+// Each number stands for a different run of these characters, shortest first.
+fn short_run(number: Int) -> Text {
+  var run = "", digits = number
+  while digits > 0 {
+    run.add(["(", ")", ":", "x", " "][(digits - 1) % 5])
+    digits = (digits - 1) / 5
+  }
+
+  run
+}
+
+fn is_closed(text: Str) -> Bool {
+  var left = text.replace(":", "").replace("x", "").replace(" ", "")
+  while left.contains("()") { left = left.replace("()", "") }
+  not left.has('(')
+}
+
+test "whatever follows an actor's parenthesis, the speech is hers or its direction is refused" {
+  for number in 0..=5 + 25 + 125 + 625 + 3125 + 15625 {
+    rest = "({short_run(number)}: x"
+    colon = List
+      .filled_by(rest.size, at => at)
+      .first_where(at => rest[at] == ':' and is_closed(rest[..at]))
+    direction = rest[..colon else 0].words().list().join(" ")
+    if direction.ends_with(")") {
+      expect speakers("ANA {rest}") == ["ANA|{direction}"]
+    } else {
+      expect outline("ANA {rest}").starts_with("in:1:1: a direction")
+    }
+  }
+}
+
 test "a direction before a + has to be that of the actor's latest speech" {
   expect outline("A (RÍE  MÁS): x\nA+: y\na(ri\u{301}e más) +: z") == "A=x/y/z/"
   expect outline("A (OFF): x\nA (RÍE): y\nA (OFF)+: z")

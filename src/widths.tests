@@ -2,7 +2,7 @@
 import ./editable
 import ./page
 import ./parts
-import ./samples { Width, columns, each_possible_script, margin_of, typed }
+import ./samples { Width, columns, each_possible_script, label_of, margin_of, typed }
 
 type Narrow = Int where 1 <= it <= 30
 
@@ -32,7 +32,7 @@ fn check_unbreakable(line: Str, block: [Str], margin: Int) {
 
 fn words_in(line: Str) -> Str {
   if line.starts_with(" ") { return line.trim_start() }
-  (line.cut(':').1 else panic("it has a name")).trim_start()
+  line[label_of(line).size + 1..].trim_start()
 }
 
 fn start_of(line: Str) -> Int { columns(line) - columns(words_in(line)) }
