@@ -4,6 +4,7 @@ import unicode { display_width }
 import ./loops
 import ./rules { Spot }
 import ./script { Script, tie }
+import ./source
 
 // Returns the block and the column in which each piece's bracket is printed. It's none unless the
 // page has, besides notes, just each actor's pieces, in order and under their speech's label and
@@ -41,7 +42,8 @@ fn Proofreader.accepts_line(edit self, script: Script, line: Str) -> Bool {
     return true
   }
 
-  label = if line.starts_with(" ") { "" } else { line.cut(':').0 }
+  end_of_label = if line.starts_with(" ") { 0 } else { source.end_of_label(line) else return false }
+  label = line[..end_of_label]
   if not label.is_empty() { @above = @actors.get(label.trim_suffix("+")) }
   actor = @above else return false
   first = @unread[actor].first() else return false

@@ -104,6 +104,10 @@ fn Reader.add_note(edit self, note: Str, at: Position) {
 fn Reader.current_loop(self) -> Int { @source.loops.size - 1 }
 
 fn Reader.add_named_line(edit self, line: Str, at: Position) {
+  if has_broken_direction(line) {
+    fail Refusal(at, "a direction has to be closed, and to end the name, as in \"NAME (OFF):\"")
+  }
+
   (label, words) = split_label(line) else fail Refusal(
     at,
     "expected \"NAME:\", a note after #, or words indented past the name above",
@@ -159,10 +163,33 @@ fn split_direction(name: Str) -> (Text, Text?) {
 
 fn name_in(label: Str) -> Text { label.trim().trim_suffix("+").words().list().join(" ") }
 
+// Where the colon that ends a line's name is. That's the first outside parentheses.
+pub fn end_of_label(line: Str) -> Int? {
+  var depth = 0
+  for at, byte in line.bytes {
+    match byte {
+      '(' => depth += 1
+      ')' if depth > 0 => depth -= 1
+      ':' if depth == 0 => return at
+      else => {}
+    }
+  }
+
+  none
+}
+
+// Whether a direction takes in all of a line's colons, or has more of the name after it.
+fn has_broken_direction(line: Str) -> Bool {
+  end = end_of_label(line) else return line.has(':')
+  (actor, _) = split_direction(name_in(line[..end]))
+  actor.has('(') and not actor.cut('(').0.is_blank()
+}
+
 // Splits a line at the colon after its name, if it has one.
 fn split_label(line: Str) -> (Str, Str)? {
-  (label, rest) = line.cut(':')
-  words = try rest
+  end = try end_of_label(line)
+  label = line[..end]
+  words = line[end + 1..]
   name = name_in(label)
   (actor, _) = split_direction(name)
   if actor.is_empty() or actor.ends_with("+") or name.has('[') or name.has(']') { return none }

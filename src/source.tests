@@ -46,8 +46,13 @@ test "a direction runs from a name's first parenthesis to its end" {
 }
 
 test "any other name with parentheses is all actor" {
-  name = each("(TODOS)", "(TODOS) (OFF)", "ANA (OFF) 2", "ANA (OFF", "ANA)", "\u{a0}(OFF)")
+  name = each("(TODOS)", "(TODOS) (OFF)", "(TODOS) 2", "(A: B)", "ANA)", "\u{a0}(OFF)")
   expect speakers("{name}: x") == ["{name}|"]
+}
+
+test "a direction that's left open or isn't last is refused" {
+  line = each("ANA (OFF) 2: x", "ANA (OFF: x", "(TODOS: x", "ANA (OFF: x)", "ANA (OFF+: x")
+  expect outline("ANA: x\n{line}").starts_with("in:2:1: a direction has to be closed")
 }
 
 // Each number stands for a different run of these characters, shortest first.
