@@ -646,3 +646,14 @@ test "every command refuses a direction that isn't closed, or doesn't end the na
     expect result.stderr.starts_with("<stdin>:3:1: ") and result.stderr.contains("direction")
   })
 }
+
+test "every command refuses an indented line below a timecode, though it has a colon"
+    with scenarios {
+  command = each("unalign", "align", "parts", "loops")
+  input = "ANA:  Escúchame bien.\n# 00:04:31 portazo\n      Te lo digo claro: no vuelvas.\n"
+  with_tool(() => {
+    result = run_command(command, input: input)
+    expect result.exit_code == 1 and result.stdout == ""
+    expect result.stderr.starts_with("<stdin>:3:7: ") and result.stderr.contains("indented")
+  })
+}
