@@ -26,6 +26,34 @@ test "a line continues a speech once it's past the name, unless a note comes bet
   expect outline("ANA: x\n# nota\n    y").starts_with("in:3:5: expected \"NAME:\"")
 }
 
+const partings: List<Text> = ["", "\n", " \t\n", "# nota\n", "\n\t\t# nota\n", "# Loop 2\n\n"]
+
+test "a line makes a new actor just when it isn't indented past the last name above" {
+  for label in ["ANA", "  ANA", "ANA+", "ANA (a: b)"] {
+    for parting in partings {
+      for indent in 0..14 {
+        above = "RODRIGO: x\nANA: x\n{label}: x\n{parting}"
+        text = "{above}{" ".repeat(indent)}EVA: y"
+        if indent <= label.size {
+          expect parse(text).actors == ["RODRIGO", "ANA", "EVA"]
+        } else if parting == "" {
+          expect parse(text).actors == ["RODRIGO", "ANA"]
+        } else {
+          expect outline(text).starts_with("in:{above.count("\n") + 1}:{indent + 1}: ")
+          expect outline(text).contains("indented")
+        }
+      }
+    }
+  }
+}
+
+test "below a note or a blank line, an indented note is a note and an indented + is refused" {
+  parting = each(partings[1..])
+  expect parse("A: x\n{parting}\t# Loop 3\nB: y").loops.last()?.name == "3"
+  expect outline("A: x\n{parting}\tA+: y").contains("indented")
+  expect outline("{parting}\tA: x") == "A=x/"
+}
+
 test "names that are set flush right begin their own speeches" {
   expect outline("RODRIGO: uno\n    ANA: dos") == "RODRIGO=uno/ANA=dos/"
 }
