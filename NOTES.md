@@ -16,7 +16,7 @@
 10. No overlap and no cue reaches from one loop into another.
 11. The table of `loops` lists a loop for an actor exactly when her part has a speech in it.
 12. Blank lines aside, the compact page is the usual page, line for line.
-13. No direction makes a new actor.
+13. Neither a direction nor a line indented past the name above makes a new actor.
 
 ## Other rules
 - Names of actors and of points ignore case, but not accents. The first spelling is the one that's printed.

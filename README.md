@@ -121,7 +121,7 @@ EVA:  [Pasa.
 ## The notations
 
 In both:
-- `NAME:` begins a speech. A line indented past the name continues it, and so does a later `NAME+:`.
+- `NAME:` begins a speech. A line indented past the name continues it, and so does a later `NAME+:`. Below a note, a heading or a blank line, a line that's indented past the last name above is refused, unless it's a note or a heading itself.
 - A name may end with a direction for that one speech, as in `ANA (OFF):`. The actor is the text before the first `(`, so two actors' names must differ outside parentheses: `GUARDIA (1)` and `GUARDIA (2)` are one actor. A name with nothing before its `(`, such as `(TODOS)`, has no direction.
 - A colon inside parentheses doesn't end a name, so `ANA (al teléfono: bajito):` is ANA. A direction has to be closed and to end the name, so `ANA (OFF:` and `ANA (OFF) bajito:` are refused.
 - `ANA+:` continues her latest speech, whatever its direction. `ANA (OFF)+:` is refused unless that speech has the same direction, ignoring case. If that speech is in an earlier loop, a new one begins with its direction.

@@ -31,8 +31,9 @@ pub data Source {
   last_notes: List<Text> = [],  // the notes that no speech follows
 }
 
-// The speech on the line above, and how far a line has to be indented to continue it.
-data Above { draft: Int, indent: Int }
+// The last name above, and how far a line has to be indented to be past it. It has no speech to
+// continue once a note or a blank line has come between.
+data Above { draft: Int?, indent: Int }
 
 type Reader {
   source: Source = Source {},
@@ -53,16 +54,13 @@ pub fn parse(text: Str) -> Source {
 
 fn Reader.add_line(edit self, line: Str, number: Int) {
   indent = advance(0, line[..line.size - line.trim_start().size])
-  continued: Int? = if @above is some(above) and indent >= above.indent {
-    above.draft
-  } else {
-    none
-  }
+  is_indented = @above is some(above) and indent >= above.indent
+  continued: Int? = if is_indented { @above?.draft } else { none }
 
   // An invisible word, such as a zero-width space, can be wrapped onto a line of its own.
   if line.trim().is_empty() or (line.is_blank() and continued is none) {
     @block += 1
-    @above = none
+    @part_from_above()
     return
   }
 
@@ -76,9 +74,15 @@ fn Reader.add_line(edit self, line: Str, number: Int) {
   unmarked = without_leading_marks(line)
   if unmarked.trim_start().starts_with("#") {
     @add_note(unmarked.trim(), at)
+  } else if is_indented {
+    fail Refusal(at, "expected \"NAME:\" or \"NAME+:\", not indented, below a note or a blank line")
   } else {
     @add_named_line(unmarked, at)
   }
+}
+
+fn Reader.part_from_above(edit self) {
+  if edit @above is some(above) { above.draft = none }
 }
 
 // A name that began with a byte order mark would lose it once it was printed at the start of a
@@ -90,7 +94,7 @@ fn without_leading_marks(line: Str) -> Text {
 
 fn Reader.add_note(edit self, note: Str, at: Position) {
   @source.last_notes.push(note)
-  @above = none
+  @part_from_above()
 
   number = loops.number_in(note) else return
   first: Int = @heading_lines.get_or_insert(loops.key_of(number), at.line)
