@@ -657,3 +657,12 @@ test "every command refuses an indented line below a timecode, though it has a c
     expect result.stderr.starts_with("<stdin>:3:7: ") and result.stderr.contains("indented")
   })
 }
+
+test "a speech that only ends with another comes in over it" with scenarios {
+  input = "ANA: Llegué a las ocho y no había nadie.|a]\nLUIS: Pues, claro.|a]\n"
+  ana = "== ANA ==\n\n> at the start\n    Llegué a las ocho y no había nadie.]\n"
+  luis = "== LUIS ==\n\n> over ANA: Llegué a las ocho y no\n    Pues, claro.]\n"
+  with_tool(() => {
+    expect run_command("parts", input: input) == CommandResult { stdout: "{ana}\n\n{luis}" }
+  })
+}
