@@ -3,7 +3,7 @@
 import ./editable
 import ./layout
 import ./rules { Spot }
-import ./samples { Width, each_possible_script, typed }
+import ./samples { Width, columns, each_possible_script, typed }
 import ./script { Script }
 
 fn each_layout(seed: u16, room: Int, check: fn(Script, List<Spot>)) {
@@ -40,6 +40,30 @@ test "where there's room, a speech pauses only for something that comes between"
           spot.band > spots[at - 1].band
             and (spot.band, spot.column) < (spots[at].band, spots[at].column)
         })
+      }
+    }
+  })
+}
+
+// How many more columns than it needs there are between a piece and the one before it in its row.
+fn gap_before(script: Script, spots: [Spot], at: Int) -> Int {
+  previous = script.pieces[at - 1]
+  filled = max(columns(previous.as_printed()) - columns(previous.lead), 1)
+  space = if script.touches_previous(at) { 0 } else { 1 }
+  spots[at].column - columns(script.pieces[at].lead) - space - filled - spots[at - 1].column
+}
+
+test "a speech's first words run up to its first bracket, if it's on their line" (
+  seed: u16,
+  room: Width,
+) {
+  each_layout(seed, room, (script, spots) => {
+    for speech in script.speeches {
+      count = script.pieces[speech.start..speech.end].find_where(piece => piece.bracket is not none)
+        else continue
+      if spots[speech.start].band != spots[speech.start + count].band { continue }
+      for at in speech.start + 1..=speech.start + count {
+        expect gap_before(script, spots, at) == 0
       }
     }
   })
