@@ -164,9 +164,9 @@ fn room_needed(script: Script, index: Int) -> Int {
   script.pieces[index].width_after_lead() + if is_followed { 1 } else { 0 }
 }
 
-// Moves a speech's first words up to its first "[", since a gap after them would look like a pause.
+// Moves a speech's first words up to its first bracket, since a gap there would look like a pause.
 fn Setter.close_up_first_words(edit self, script: Script, index: Int, column: Int) {
-  if not script.pieces[index].has_bracket(:opening) { return }
+  if script.pieces[index].bracket is none { return }
 
   start = script.speech_of(index).start
   for word in reverse start..index {
