@@ -666,3 +666,39 @@ test "a speech that only ends with another comes in over it" with scenarios {
     expect run_command("parts", input: input) == CommandResult { stdout: "{ana}\n\n{luis}" }
   })
 }
+
+test "an actor who has spoken on alone is cued by her own words" with scenarios {
+  input = """
+    # Loop 1
+    LUIS: Yo [a|no.
+    ANA: [a|Te estuve esperando hasta las tres de la mañana.
+    ANA: Ya vete.
+    # Loop 2
+    LUIS: Ya [a|me voy.
+    ANA: [a|Pues ándale.
+    ANA: Y cierra.
+    """
+
+  stdout = """
+    == ANA ==
+
+    # Loop 1
+    > over LUIS: Yo
+        [Te estuve esperando hasta las tres de la mañana.
+
+    > after ANA: … hasta las tres de la mañana.
+        Ya vete.
+
+    # Loop 2
+    > over LUIS: Ya
+        [Pues ándale.
+
+    > after LUIS: Ya me voy.
+        Y cierra.
+
+    """
+
+  with_tool(() => {
+    expect run_command("parts --actor ana", input: input) == CommandResult { stdout }
+  })
+}
