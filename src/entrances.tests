@@ -321,6 +321,36 @@ test "an actor who's silent while another says a word has a cue to go on" (seed:
   })
 }
 
+// Whether an actor begins a word once a token has ended, and before the band `until`.
+fn Sheet.talks_past(self, actor: Int, heard: Int, until: Int) -> Bool {
+  from = @tokens[heard]
+  later = @select((_, each) => {
+    each.actor == actor
+      and (from.band, from.end()) <= (each.band, each.column)
+      and each.band < until
+  })
+
+  @letters(later).any(at => @word_of(at)[0] == at)
+}
+
+test "a speech that follows an overlap isn't cued by words that its actor has talked past" (
+  seed: u16,
+) {
+  check_each_token(seed, (sheet, cues, at) => {
+    own = sheet.tokens[at]
+    cue = cues[at] else return true
+    if own.row != own.speech or not sheet.begins_row(at) or cue.ends_with("at the start") {
+      return true
+    }
+
+    sheet.letters(sheet.select((_, each) => each.band <= own.band)).any(each => {
+      cue.ends_with(" {sheet.quote(each)}")
+        and (sheet.tokens[each].actor == own.actor
+          or not sheet.talks_past(own.actor, each, own.band))
+    })
+  })
+}
+
 // Whether the actor says anything from here to the end of the row.
 fn Sheet.speaks_from(self, at: Int) -> Bool { @letters(@row_of(at)).any(each => each >= at) }
 
