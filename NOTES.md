@@ -17,6 +17,7 @@
 11. The table of `loops` lists a loop for an actor exactly when her part has a speech in it.
 12. Blank lines aside, the compact page is the usual page, line for line.
 13. Neither a direction nor a line indented past the name above makes a new actor.
+14. A speech that follows an overlap is never cued by words that its actor has talked past.
 
 ## Other rules
 - Names of actors and of points ignore case, but not accents. The first spelling is the one that's printed.
@@ -36,7 +37,7 @@
 - An entrance is the start of a speech, a `[` at which another actor is already speaking, or going on after a wait, even in the middle of a word. An actor who is interrupted and hasn't had to wait makes no entrance there: that's so at a bracket inside their word, and at one where the others were all silent, or had stopped at a `]` when they hadn't.
 - At a bracket, the cue is the words that lead up to it, from whoever spoke last. Where no bracket fixes the moment, the cue is chosen by counting columns. Either way, if the others say another whole word before the entrance, their last words are the cue.
 - `with` names those who break a silence at the entrance's own bracket, or at the `]` just before its first word.
-- A speech that follows an overlap is cued by whichever other actor's words end last, wherever the closing brackets are. An actor who speaks twice running in a loop is cued by their own words.
+- A speech that follows an overlap is cued by whichever other actor's words end last, wherever the closing brackets are, or by its actor's own if she has said a whole word since. That word may begin in the very next column, but the part of one that follows a bracket isn't whole. An actor who speaks twice running in a loop is cued by their own words.
 - Besides a loop's heading, a part shows only the nearest notes above each of its speeches, from that speech's loop. Notes above the first heading are never part of its loop, even if there's no loop `start`.
 - The marks that `loops` doesn't count as a word are those that README.md lists as punctuation. Anything else between spaces counts, even a lone `-` or an invisible character.
 - `# Loop 12.1` and `# Loop 12.2` are both loop 12, so a script with both is refused for the repeat.

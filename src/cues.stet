@@ -222,10 +222,21 @@ fn Timeline.heard_before(self, speeches: [Int], limit: Spot) -> Heard? {
   }))
 }
 
-// The words that end last. They're the listener's own only if nobody else spoke.
+// The others' words that end last, or the listener's own if she has said a whole word since.
 fn Timeline.last_heard_in(self, band: Int, listener: Int) -> Heard? {
-  @said[band].last_where(heard => @script.pieces[heard.piece].actor != listener)
-    else @said[band].last()
+  own: Heard? = @said[band].last_where(heard => @script.pieces[heard.piece].actor == listener)
+  other =
+    @said[band].last_where(heard => @script.pieces[heard.piece].actor != listener) else return own
+  if own is some(last) and @is_word_after(last, other) { last } else { other }
+}
+
+// Whether all of the word that `last` finishes comes after other words in its band.
+fn Timeline.is_word_after(self, last: Heard, other: Heard) -> Bool {
+  var piece = last.piece
+  while @script.pieces[piece].is_tied { piece -= 1 }
+
+  first = Heard { piece, is_lead_only: not @script.pieces[piece].lead.is_empty() }
+  @spots[piece].band == @spots[other.piece].band and @start_of(first) >= @end_of(other)
 }
 
 fn Timeline.last_letters(self, start: Int, end: Int, band: Int) -> Heard? {

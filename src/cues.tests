@@ -33,8 +33,16 @@ test "the cue comes from whoever finishes last, and not whoever is listed last" 
     == ["after … el final > x"]
 }
 
-test "an actor's own words aren't the cue if someone else was speaking" {
-  expect cues_of("A", "A: a [p|muy largo\nB: [p|no\nA: x") == ["beginning > a", "after no > x"]
+test "an actor's own words are the cue once she has said a whole one since the others ended" {
+  expect cues_of("A", "A: a [p|muy largo\nB: [p|no\nA: x")[1] == "after … muy largo > x"
+  expect cues_of("A", "A: a [p|muy largo\nB: [p|nada\nA: x")[1] == "after … muy largo > x"
+  expect cues_of("A", "A: a [p|muy largo\nB: [p|nunca\nA: x")[1] == "after nunca > x"
+  expect cues_of("A", "A: a [p|muy largo\nB: [p|no\nC: [p|nunca\nA: x")[1] == "after nunca > x"
+}
+
+test "the end of a word isn't a whole one, though a bracket comes before it" {
+  expect cues_of("A", "A: incre[p|íble\nB: no|p]\nA: x")[1] == "after no > x"
+  expect cues_of("A", "A: in[p|cre|]íble\nB: no|p]\nA: x")[1] == "after no > x"
 }
 
 test "each interruption in one speech has a cue, and whoever is interrupted needs none" {

@@ -191,13 +191,19 @@ fn Sheet.has_begun(self, at: Int, column: Int) -> Bool {
   @tokens[if is_bracketed { at - 1 } else { at }].column < column
 }
 
-// Whichever other actor finishes last, or failing that the same one.
+// Whichever other actor finishes last, or the same one if she has said a whole word since.
 fn Sheet.cue_from_earlier_band(self, at: Int) -> Text {
   own = @tokens[at]
-  last = @letters(@select((_, each) => each.band < own.band)).max_by(each => {
+  earlier = @letters(@select((_, each) => each.band < own.band))
+  last = earlier.max_by(each => {
     heard = @tokens[each]
     (heard.band, heard.actor != own.actor, heard.end(), each)
   }) else return "at the start"
+
+  if @talks_past(own.actor, last, own.band)
+      and earlier.last_where(each => @tokens[each].actor == own.actor) is some(own_last) {
+    return "after {@quote(own_last)}"
+  }
 
   "after {@quote(last)}"
 }

@@ -20,7 +20,8 @@ test "a part has the nearest heading, each cue and the actor's words" {
         [¡Claro que sí lo
         dijiste!
 
-    > after ANA: … tu culpa.
+    > after LUIS: … lo
+    > dijiste!
         Ayer.
 
 
