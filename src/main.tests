@@ -702,3 +702,45 @@ test "an actor who has spoken on alone is cued by her own words" with scenarios 
     expect run_command("parts --actor ana", input: input) == CommandResult { stdout }
   })
 }
+
+test "a third voice doesn't turn an overlap into a turn" with scenarios {
+  page = """
+    ANA:   Te dije que no vinieras a esta casa [nunca.
+    LUIS:                      Yo sólo [quería [verte.
+    EVA:                               [¡Vete!
+
+    """
+
+  input = """
+    ANA: Te dije que no vinieras a esta casa [m1|nunca.
+    LUIS: Yo sólo [m2|quería [m1|verte.
+    EVA: [m2|¡Vete!
+
+    """
+
+  with_tool(() => {
+    expect run_command("unalign", input: page) == CommandResult { stdout: input }
+    expect run_command("align", input: input) == CommandResult { stdout: page }
+    expect run_command("parts -a luis", input: input).stdout
+      .starts_with("== LUIS ==\n\n> over ANA: Te dije que no vinieras\n")
+  })
+}
+
+test "a third voice moves with a speech that only ends with another" with scenarios {
+  input = """
+    ANA: Te dije que no vinieras a esta casa.|m1]
+    LUIS: [m2|Yo sólo quería.|m1]
+    EVA: [m2|¡Vete!
+    """
+
+  stdout = """
+    ANA:   Te dije que no vinieras a esta casa.]
+    LUIS:                      [Yo sólo quería.]
+    EVA:                       [¡Vete!
+
+    """
+
+  with_tool(() => {
+    expect run_command("align", input: input) == CommandResult { stdout }
+  })
+}
