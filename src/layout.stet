@@ -4,6 +4,7 @@ import unicode { display_width }
 import ./order
 import ./rules
 import ./script { Piece, Script }
+import ./timing
 
 // Returns a spot for each piece. `room` is how many columns there are beside the names, and only
 // what doesn't fit in an empty band goes past that.
@@ -40,7 +41,7 @@ type Setter {
   arrivals: List<Int>,  // for each point, how many of its actors have reached it
   called: Int = 0,      // speeches are called in the script's order, and this many have been
   band: Int = 0,
-  is_band_empty: Bool = true,
+  beats: List<List<Int>> = [],  // this band's pieces as they were set, with a point's together
   bracket_columns: Set<Int> = Set(),  // those that this band's points have taken
 
   // Speeches that were called while their actors were busy, and can now be called again.
@@ -59,15 +60,16 @@ fn Setter.set_all(edit self, script: Script) {
     } else if @is_next_speech_due(script) {
       @call_next_speech(script)
     } else if not @held_over.is_empty() {
-      @begin_band()
+      @end_band(script)
       swap(edit @ready, edit @held_over)
     } else if @next_speech(script) is some(speech) {
       meets_band = script.first_meeting(speech).any(at => @last_in_band(script, at) is not none)
       @call_next_speech(script)
 
       // A speech that can't begin yet is no reason to break off the others.
-      if not meets_band and not @ready.is_empty() { @begin_band() }
+      if not meets_band and not @ready.is_empty() { @end_band(script) }
     } else {
+      @end_band(script)
       return
     }
   }
@@ -95,10 +97,11 @@ fn Setter.last_in_band(self, script: Script, index: Int) -> Int? {
   }
 }
 
-fn Setter.begin_band(edit self) {
-  if @is_band_empty { return }
+fn Setter.end_band(edit self, script: Script) {
+  if @beats.is_empty() { return }
+  timing.close_gaps(script, @beats, @room, edit @spots)
   @band += 1
-  @is_band_empty = true
+  @beats.clear()
   @bracket_columns = Set()
 }
 
@@ -135,16 +138,15 @@ fn Setter.set_or_hold_over(edit self, script: Script, index: Int) {
   // Two different moments in one column would be read as one.
   while bracket is not none and @bracket_columns.has(column) { column += 1 }
 
-  if not @is_band_empty and together.any(member => column + room_needed(script, member) > @room) {
+  is_too_wide = together.any(member => column + timing.room_needed(script, member) > @room)
+  if is_too_wide and not @beats.is_empty() {
     @held_over.push_back(index)
     return
   }
 
   if bracket is not none { @bracket_columns.add(column) }
-  for member in together {
-    @close_up_first_words(script, member, column)
-    @set(script, member, column)
-  }
+  for member in together { @set(script, member, column) }
+  @beats.push(together)
 }
 
 fn Setter.leftmost_column(self, script: Script, index: Int) -> Int {
@@ -152,35 +154,12 @@ fn Setter.leftmost_column(self, script: Script, index: Int) -> Int {
   lead = display_width(piece.lead)
   last = @voices[piece.actor].last_piece else return lead
   if @spots[last].band != @band { return lead }
-
-  // Even a word that has no width takes a column, so that what follows it is later.
-  gap = if script.touches_previous(index) { 0 } else { 1 }
-  @spots[last].column + max(script.pieces[last].width_after_lead(), 1) + gap + lead
-}
-
-// This saves a column for a "]" or a tie that follows the piece.
-fn room_needed(script: Script, index: Int) -> Int {
-  is_followed = index + 1 < script.pieces.size and script.touches_previous(index + 1)
-  script.pieces[index].width_after_lead() + if is_followed { 1 } else { 0 }
-}
-
-// Moves a speech's first words up to its first bracket, since a gap there would look like a pause.
-fn Setter.close_up_first_words(edit self, script: Script, index: Int, column: Int) {
-  if script.pieces[index].bracket is none { return }
-
-  start = script.speech_of(index).start
-  for word in reverse start..index {
-    if script.pieces[word].bracket is not none or @spots[word].band != @band { return }
-  }
-
-  slack = column - @leftmost_column(script, index)
-  for word in start..index { @spots[word].column += slack }
+  @spots[last].column + timing.distance(script, last, index)
 }
 
 fn Setter.set(edit self, script: Script, index: Int, column: Int) {
   piece = script.pieces[index]
   @spots[index] = rules.Spot { band: @band, column }
-  @is_band_empty = false
   @voices[piece.actor].last_piece = index
   if index + 1 < script.speeches[piece.speech].end {
     @reach(script, index + 1)
