@@ -2,6 +2,7 @@
 // score: time runs from left to right in each, and each speech that's under way has a row in it.
 import unicode { display_width }
 import ./order
+import ./overlaps { Overlap }
 import ./rules
 import ./script { Piece, Script }
 import ./timing
@@ -18,6 +19,7 @@ pub fn place(script: Script, room: Int) -> List<rules.Spot> {
 
   var setter = Setter {
     room,
+    overlaps: overlaps.by_speech(script),
     spots: List.filled(script.pieces.size, rules.Spot { band: 0, column: 0 }),
     voices: List.filled(script.actors.size, Voice {}),
     arrivals: List.filled(script.points.size, 0),
@@ -32,10 +34,12 @@ pub fn place(script: Script, room: Int) -> List<rules.Spot> {
 data Voice {
   speeches: Deque<Int> = Deque(),  // those that have been called and aren't finished
   last_piece: Int? = none,
+  last_beat: Int = 0,  // where that piece is in its band's beats
 }
 
 type Setter {
   room: Int,
+  overlaps: List<Overlap>,  // for each speech
   spots: List<rules.Spot>,
   voices: List<Voice>,
   arrivals: List<Int>,  // for each point, how many of its actors have reached it
@@ -43,6 +47,10 @@ type Setter {
   band: Int = 0,
   beats: List<List<Int>> = [],  // this band's pieces as they were set, with a point's together
   bracket_columns: Set<Int> = Set(),  // those that this band's points have taken
+
+  // Where in `beats` a speech came in without meeting anyone yet. The band is split there after
+  // all, unless a speech from before goes on in it, and so would be broken off.
+  seams: List<Int> = [],
 
   // Speeches that were called while their actors were busy, and can now be called again.
   put_off: Heap<Int> = Heap(),
@@ -67,7 +75,8 @@ fn Setter.set_all(edit self, script: Script) {
       @call_next_speech(script)
 
       // A speech that can't begin yet is no reason to break off the others.
-      if not meets_band and not @ready.is_empty() { @end_band(script) }
+      if meets_band or @ready.is_empty() { continue }
+      if @may_join_band(script, speech) { @seams.push(@beats.size) } else { @end_band(script) }
     } else {
       @end_band(script)
       return
@@ -86,6 +95,12 @@ fn Setter.is_next_speech_due(self, script: Script) -> Bool {
     and script.first_meeting(speech).any(index => { @last_in_band(script, index) == index - 1 })
 }
 
+// Whether a speech is tied to those in this band, even if it's only through others or later on.
+fn Setter.may_join_band(self, script: Script, speech: Int) -> Bool {
+  beat = @beats.last() else return false
+  @overlaps[script.pieces[beat[0]].speech] == @overlaps[speech]
+}
+
 // The latest piece that this piece's speech has in this band.
 fn Setter.last_in_band(self, script: Script, index: Int) -> Int? {
   piece = script.pieces[index]
@@ -98,10 +113,20 @@ fn Setter.last_in_band(self, script: Script, index: Int) -> Int? {
 }
 
 fn Setter.end_band(edit self, script: Script) {
-  if @beats.is_empty() { return }
-  timing.close_gaps(script, @beats, @room, edit @spots)
-  @band += 1
+  var start = 0
+  for end in @seams + [@beats.size] {
+    if start == end { continue }
+    for beat in @beats[start..end] {
+      for piece in beat { @spots[piece].band = @band }
+    }
+
+    timing.close_gaps(script, @beats[start..end], @room, edit @spots)
+    @band += 1
+    start = end
+  }
+
   @beats.clear()
+  @seams.clear()
   @bracket_columns = Set()
 }
 
@@ -133,7 +158,10 @@ fn Setter.set_or_hold_over(edit self, script: Script, index: Int) {
   bracket = script.pieces[index].bracket
   together: List<Int> = if bracket is some(own) { script.points[own.point].pieces } else { [index] }
   var column = 0
-  for member in together { column = max(column, @leftmost_column(script, member)) }
+  for member in together {
+    column = max(column, @leftmost_column(script, member))
+    @join_seams_before(script, member)
+  }
 
   // Two different moments in one column would be read as one.
   while bracket is not none and @bracket_columns.has(column) { column += 1 }
@@ -149,6 +177,14 @@ fn Setter.set_or_hold_over(edit self, script: Script, index: Int) {
   @beats.push(together)
 }
 
+// Keeps the band whole between this piece and the one before it in its speech.
+fn Setter.join_seams_before(edit self, script: Script, index: Int) {
+  if @last_in_band(script, index) is none { return }
+
+  last_beat = @voices[script.pieces[index].actor].last_beat
+  while @seams.last() is some(seam) and seam > last_beat { _ = @seams.pop() }
+}
+
 fn Setter.leftmost_column(self, script: Script, index: Int) -> Int {
   piece = script.pieces[index]
   lead = display_width(piece.lead)
@@ -161,6 +197,7 @@ fn Setter.set(edit self, script: Script, index: Int, column: Int) {
   piece = script.pieces[index]
   @spots[index] = rules.Spot { band: @band, column }
   @voices[piece.actor].last_piece = index
+  @voices[piece.actor].last_beat = @beats.size
   if index + 1 < script.speeches[piece.speech].end {
     @reach(script, index + 1)
     return

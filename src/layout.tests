@@ -57,3 +57,23 @@ test "a speech isn't broken off for one that can't begin yet" {
   expect placed("A: a [p|b\nB: [q|x\nC: [p|y [q|z") == ["a@0 [b@2 [x@5 [y@2 [z@5"]
   expect placed("A: a [p|b\nA: c\nB: [p|x") == ["a@0 [b@2 [x@2", "c@0"]
 }
+
+test "a speech isn't broken off for one that's tied to it through a third" {
+  expect placed("A: a [p|b\nB: c [q|d\nC: [q|e [p|f") == ["a@3 [b@5 c@0 [d@2 [e@2 [f@5"]
+}
+
+test "a speech that meets nobody is waited for, before or after a third voice comes in" {
+  ana = "A: uno dos tres [p|x"
+  luis = "B: yo [q|no [p|y"
+  expect placed("{ana}\nD: calma\n{luis}\nC: [q|z")
+    == ["uno@0 dos@4 tres@8", "calma@0", "[x@7 yo@0 [no@3 [y@7 [z@3"]
+  expect placed("{ana}\n{luis}\nD: calma\nC: [q|z")
+    == ["uno@0 dos@4 tres@8", "yo@0", "calma@0", "[x@4 [no@0 [y@4 [z@0"]
+  expect placed("{ana} [r|w\n{luis}\nC: [q|z\nD: calma\nC: [r|v")
+    == ["uno@0 dos@4 tres@8 [x@13 yo@6 [no@9 [y@13 [z@9", "calma@0", "[w@0 [v@0"]
+}
+
+test "a third voice comes in on the last line of a speech that's wrapped" {
+  expect placed("A: larguísimamente uno dos tres [p|x\nB: yo [q|no [p|y\nC: [q|z", 16)
+    == ["larguísimamente@0", "uno@0 dos@4 tres@8 [x@13 yo@6 [no@9 [y@13 [z@9"]
+}

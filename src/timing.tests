@@ -56,6 +56,11 @@ test "a third voice stops short of the page's edge" {
     == ["B:    [no      [fui", "C:    [ya basta de eso", "A:uno dos tres [y"]
 }
 
+test "a third voice stops short of another moment's column" {
+  expect lines_of("A: uno dos [r|no [p|y\nD: [r|eh\nB: [q|no [p|fui\nC: [q|ya")
+    == ["A:uno dos [no [y", "D:        [eh", "B:       [no  [fui", "C:       [ya"]
+}
+
 test "a speech that goes on from the line above isn't put off" {
   expect lines_of("A: larguísimamente dije [p|no [q|y\nB: [p|eh\nC: uno dos tres [q|y", 17)
     == ["A:larguísimamente", "    dije [no     [y", "B:     [eh", "C:uno dos tres [y"]
