@@ -1,7 +1,7 @@
 # Notes
 
 ## Open questions
-- May a compact page keep a blank line between two overlaps? The ticket has `--compact` leave out all but those above headings. But only a blank line or a heading ends a block, so brackets that mark different moments in one column would then look like one moment, and `unalign` would join them or refuse the page. That breaks rules 1 and 4, so a blank line stays in just those places.
+- Which gives way when an overlap can't be played by itself? Actors' own orders can put another overlap's meeting point in the middle of it, though no outside speech is listed there. The two then share their lines. But a speech that meets nobody is still waited for, so one that comes due meanwhile breaks them off, against rule 15.
 
 ## Rules that must always hold
 1. Brackets that mark the same moment share a column in the same block, and no other brackets do.
@@ -18,6 +18,7 @@
 12. Blank lines aside, the compact page is the usual page, line for line.
 13. Neither a direction nor a line indented past the name above makes a new actor.
 14. A speech that follows an overlap is never cued by words that its actor has talked past.
+15. Given room, an overlap with no outside speech listed inside it has each speech on one line, but for the case under Open questions.
 
 ## Other rules
 - Names of actors and of points ignore case, but not accents. The first spelling is the one that's printed.
@@ -31,6 +32,8 @@
 - A word is broken across lines only at its second or a later bracket, and the line then ends with `·`. A part breaks one only for a cue. A word, a name or a note that's too wide is printed whole, with a warning on standard error and exit code 0.
 - Only each actor's own order is binding. It isn't an impossible order to list two actors' speeches out of turn.
 - A speech that meets nobody gets a block to itself. If it's listed in the middle of an overlap, the others wait for it at their next meeting point with a later speech.
+- An overlap is all the speeches that a chain of meeting points ties together. One with no outside speech listed inside it doesn't begin until its actors have finished their earlier speeches.
+- To close a gap before a bracket, a speech begins later, and those that it's tied to move with it. They stop short of opening or widening another gap, of an actor's own next speech, of another moment's column and of the page's edge. A speech that goes on from an earlier line isn't moved.
 - A note never divides a speech. One above `NAME+:` belongs to the next new speech in its loop, or else to the loop's end.
 - A speech that begins before one listed above it has that one's notes printed above it too, and keeps them when the page is read back.
 - An actor waits if they're silent while somebody else says a whole word, going by the columns of a page with no right edge.

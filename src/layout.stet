@@ -55,6 +55,12 @@ type Setter {
   // Speeches that were called while their actors were busy, and can now be called again.
   put_off: Heap<Int> = Heap(),
 
+  // A whole overlap doesn't begin until all its actors are free, or it would be broken off for the
+  // rest of their earlier speeches. These are the ones that wait, with the actors who are busy.
+  waiting: Map<Overlap, Set<Int>> = Map(),
+  farthest_met: Int = 0,     // the last speech that's tied to one that has been called
+  is_tangled: Bool = false,  // an overlap has had to begin before its actors were free
+
   // The pieces that wait for nothing, to try in this band and in the next. One bracket stands for
   // all those of its point.
   ready: Deque<Int> = Deque(),
@@ -70,6 +76,9 @@ fn Setter.set_all(edit self, script: Script) {
     } else if not @held_over.is_empty() {
       @end_band(script)
       swap(edit @ready, edit @held_over)
+    } else if @is_deadlocked() {
+      @is_tangled = true
+      @stop_waiting(script, @deadlocked_overlap(script))
     } else if @next_speech(script) is some(speech) {
       meets_band = script.first_meeting(speech).any(at => @last_in_band(script, at) is not none)
       @call_next_speech(script)
@@ -95,10 +104,42 @@ fn Setter.is_next_speech_due(self, script: Script) -> Bool {
     and script.first_meeting(speech).any(index => { @last_in_band(script, index) == index - 1 })
 }
 
+// Whether overlaps are waiting for speeches that can't end without them.
+fn Setter.is_deadlocked(self) -> Bool {
+  not @waiting.is_empty() and @put_off.is_empty() and @called > @farthest_met
+}
+
+// Follows who waits for whom, until that leads round to the same overlap.
+fn Setter.deadlocked_overlap(self, script: Script) -> Overlap {
+  var seen = Set<Overlap>(), actor = @waiting.value_at(0).keys()[0]
+  loop {
+    next = @next_piece(script, actor)
+    overlap = @overlaps[script.pieces[next].speech]
+    if @waiting.get(overlap) is some(busy) {
+      if not seen.add(overlap) { return overlap }
+      actor = busy.keys()[0]
+    } else {
+      bracket = script.pieces[next].bracket else panic("nothing else holds a speech up")
+      late = script.points[bracket.point].pieces.first_where(
+        at => @next_piece(script, script.pieces[at].actor) != at
+      ) else panic("someone has yet to reach the point")
+      actor = script.pieces[late].actor
+    }
+  }
+}
+
+fn Setter.next_piece(self, script: Script, actor: Int) -> Int {
+  speech = @voices[actor].speeches.first() else panic("the actor has a speech to finish")
+  start = script.speeches[speech].start
+  if @voices[actor].last_piece is some(last) and last >= start { last + 1 } else { start }
+}
+
 // Whether a speech is tied to those in this band, even if it's only through others or later on.
+// Tangled overlaps may share a band too, since neither can be set before the other.
 fn Setter.may_join_band(self, script: Script, speech: Int) -> Bool {
   beat = @beats.last() else return false
-  @overlaps[script.pieces[beat[0]].speech] == @overlaps[speech]
+  current = @overlaps[script.pieces[beat[0]].speech]
+  current == @overlaps[speech] or (@is_tangled and current.size > 1 and @overlaps[speech].size > 1)
 }
 
 // The latest piece that this piece's speech has in this band.
@@ -139,9 +180,31 @@ fn Setter.call_next_speech(edit self, script: Script) {
   }
 
   speech = script.speeches[@called]
+  overlap = @overlaps[@called]
+  if @called > @farthest_met { @is_tangled = false }
+  @farthest_met = max(@farthest_met, overlap.last)
+  if @called == overlap.first and overlap.is_whole() { @wait_for_actors(script, overlap) }
+
   @voices[speech.actor].speeches.push_back(@called)
   @called += 1
-  if @voices[speech.actor].speeches.size == 1 { @reach(script, speech.start) }
+  if @voices[speech.actor].speeches.size == 1 and not @waiting.has(overlap) {
+    @reach(script, speech.start)
+  }
+}
+
+fn Setter.wait_for_actors(edit self, script: Script, overlap: Overlap) {
+  actors = script.speeches[overlap.first..overlap.last + 1].map(speech => speech.actor)
+  busy = actors.filter(actor => not @voices[actor].speeches.is_empty())
+  if not busy.is_empty() { @waiting[overlap] = Set.of(busy) }
+}
+
+fn Setter.stop_waiting(edit self, script: Script, overlap: Overlap) {
+  @waiting.swap_remove(overlap)
+  for speech in overlap.first..=overlap.last {
+    if @voices[script.speeches[speech].actor].speeches.first() == speech {
+      @put_off.push(speech, is_listed_first)
+    }
+  }
 }
 
 // Records that this piece is the next that its actor speaks.
@@ -204,7 +267,13 @@ fn Setter.set(edit self, script: Script, index: Int, column: Int) {
   }
 
   _ = @voices[piece.actor].speeches.pop_front()
-  if @voices[piece.actor].speeches.first() is some(next) { @put_off.push(next, is_listed_first) }
+  next: Int = @voices[piece.actor].speeches.first() else return
+  if edit @waiting.get(@overlaps[next]) is some(busy) {
+    busy.swap_remove(piece.actor)
+    if busy.is_empty() { @stop_waiting(script, @overlaps[next]) }
+  } else {
+    @put_off.push(next, is_listed_first)
+  }
 }
 
 // The pieces in start..end, which are all that one speech has in one band.

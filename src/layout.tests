@@ -77,3 +77,23 @@ test "a third voice comes in on the last line of a speech that's wrapped" {
   expect placed("A: larguísimamente uno dos tres [p|x\nB: yo [q|no [p|y\nC: [q|z", 16)
     == ["larguísimamente@0", "uno@0 dos@4 tres@8 [x@13 yo@6 [no@9 [y@13 [z@9"]
 }
+
+test "an overlap doesn't begin until all its actors are free" {
+  expect placed("A: a [p|b\nA: c [q|d\nB: uno [q|e\nC: [p|f")
+    == ["a@0 [b@2 [f@2", "c@2 [d@4 uno@0 [e@4"]
+}
+
+test "an overlap that another has to pass through shares its band" {
+  expect placed("A: a [p|b\nB: [r|c\nC: [r|d [q|e\nA: [q|f\nB: [p|g")
+    == ["a@1 [b@3 [c@0 [d@0 [e@6 [f@6 [g@3"]
+}
+
+test "a speech that meets nobody is waited for, where its actor's order puts it inside an overlap" {
+  expect placed("A: [p|a\nB: [r|b\nC: [r|c [q|d\nA: [q|e\nB: calma\nB: [p|f")
+    == ["[b@0 [c@0", "calma@0", "[a@0 [f@0", "[d@0 [e@0"]
+}
+
+test "an overlap goes on waiting while another is let through" {
+  tangled = "B: [r|c\nC: [r|d [q|e\nA: [q|f\nB: [p|g"
+  expect placed("A: [p|a\nA: calma\nA: [s|x\nD: uno [s|y\n{tangled}").has("[x@4 uno@0 [y@4")
+}

@@ -6,6 +6,9 @@ import ./script { Script }
 // Its first and last speeches in the script's order, and how many it has.
 pub data Overlap { first: Int, last: Int, size: Int }
 
+// Whether no outside speech is listed inside it.
+pub fn Overlap.is_whole(self) -> Bool { @last - @first + 1 == @size }
+
 // Returns each speech's overlap.
 pub fn by_speech(script: Script) -> List<Overlap> {
   var ties = graph.UnionFind.new()

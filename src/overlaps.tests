@@ -122,19 +122,31 @@ fn each_tangled_script(first_seed: u16, check: fn(List<Turn>, Script)) {
   }
 }
 
-// Whether actors' own orders put some of these speeches' pieces before some of the others'.
-fn must_lead(script: Script, earlier: [Int], later: [Int]) -> Bool {
-  all = List.filled_by(script.pieces.size, at => at)
-  reached = graph.reachable(all.filter(at => earlier.has(script.pieces[at].speech)), from => {
-    own = script.pieces[from]
-    all.filter(to => {
-      other = script.pieces[to]
-      (to > from and other.actor == own.actor)
-        or (own.bracket is not none and other.bracket?.point == own.bracket?.point)
-    })
-  })
+fn is_unbroken_run(speeches: [Int]) -> Bool {
+  speeches[speeches.size - 1] - speeches[0] + 1 == speeches.size
+}
 
-  reached.any(at => later.has(script.pieces[at].speech))
+// Whether actors' own orders put something else after a part of this overlap and before another,
+// given that each overlap with no outside speech in it is to be played in one go.
+fn is_passed_through(script: Script, overlaps: [List<Int>], own: [Int]) -> Bool {
+  all = List.filled_by(script.pieces.size, at => at)
+  inside = all.filter(at => own.has(script.pieces[at].speech))
+  later = not_before(script, overlaps, inside).filter(at => not inside.has(at))
+  not_before(script, overlaps, later).any(at => inside.has(at))
+}
+
+fn not_before(script: Script, overlaps: [List<Int>], pieces: [Int]) -> List<Int> {
+  graph
+    .reachable(pieces, from => {
+      own = script.pieces[from]
+      List.filled_by(script.pieces.size, at => at).filter(to => {
+        other = script.pieces[to]
+        (to > from and other.actor == own.actor)
+          or (own.bracket is not none and other.bracket?.point == own.bracket?.point)
+          or (is_unbroken_run(overlaps[own.speech]) and overlaps[own.speech].has(other.speech))
+      })
+    })
+    .keys()
 }
 
 test "given room, an overlap with no outside speech listed inside it has each speech on one line" (
@@ -144,16 +156,13 @@ test "given room, an overlap with no outside speech listed inside it has each sp
     spots = layout.place(script, 1000)
     overlaps = List.filled_by(script.speeches.size, speech => overlap_of(script, speech))
     for index, speech in script.speeches {
-      own = overlaps[index]
-      if spots[speech.start].band == spots[speech.end - 1].band { continue }
-      if own[own.size - 1] - own[0] >= own.size { continue }
+      (first, last) = (spots[speech.start].band, spots[speech.end - 1].band)
+      if first == last or not is_unbroken_run(overlaps[index]) { continue }
 
-      // A speech that meets nobody is waited for, if it can't be said before or after.
+      // A speech that meets nobody is still waited for, if the overlap can't be played by itself.
+      expect is_passed_through(script, overlaps, overlaps[index])
       expect overlaps.any(lone => {
-        lone.size == 1
-          and lone != own
-          and must_lead(script, own, lone)
-          and must_lead(script, lone, own)
+        lone.size == 1 and first < spots[script.speeches[lone[0]].start].band < last
       })
     }
   })
