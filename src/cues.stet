@@ -45,7 +45,11 @@ type Timeline {
   spots: [Spot],
   bands: List<List<Row>>,
   said: List<List<Heard>> = [],  // each band's words and parts of words, in the order that they end
+  begun: List<List<Begun>> = [],  // for each band, from left to right
 }
+
+// Of the words that a band has up to a column, the one that ends last.
+data Begun { column: Int, latest: Heard }
 
 fn Timeline.new(script: Script, spots: [Spot]) -> Timeline {
   var timeline = Timeline { script, spots, bands: layout.bands(script, spots) }
@@ -53,7 +57,32 @@ fn Timeline.new(script: Script, spots: [Spot]) -> Timeline {
     band.flat_map(row => said_in(script, row)).sorted_by(heard => timeline.end_of(heard))
   })
 
+  timeline.begun = timeline.bands.map(band => timeline.begun_in(band))
   timeline
+}
+
+// Asking every speech in a band for each entrance would be slow in an overlap of thousands.
+fn Timeline.begun_in(self, band: [Row]) -> List<Begun> {
+  var words = List<Heard>(), begun = List<Begun>()
+  if band.size == 1 { return begun }  // Nobody else comes in there.
+
+  for row in band {
+    for piece in row.start..row.end {
+      if @last_letters(piece, piece + 1, @spots[piece].band) is some(word) { words.push(word) }
+    }
+  }
+
+  words.sort_by_int(word => @spots[word.piece].column)
+  for word in words {
+    so_far: Heard = begun.last()?.latest else word
+
+    // A tie is settled by the order of the speeches.
+    pair = if so_far.piece < word.piece { [so_far, word] } else { [word, so_far] }
+    latest = @latest(pair) else panic("a pair isn't empty")
+    begun.push(Begun { column: @spots[word.piece].column, latest })
+  }
+
+  begun
 }
 
 fn said_in(script: Script, row: Row) -> List<Heard> {
@@ -100,8 +129,7 @@ fn Timeline.cue_for_row(self, row: Row) -> Cue {
   spot = @spots[row.start]
   start = Spot { ..spot, column: @start_column(row.start) }
   met = @script.first_meeting(row.speech).map(partner => @script.pieces[partner].speech)
-  nearby =
-    @heard_before(met, start) else @heard_before(@bands[spot.band].map(each => each.speech), start)
+  nearby = @heard_before(met, start) else @anyone_heard_before(start)
   if nearby is some(heard) { return @cue(heard, row.start) }
 
   for band in reverse 0..spot.band {
@@ -220,6 +248,11 @@ fn Timeline.heard_before(self, speeches: [Int], limit: Spot) -> Heard? {
 
     @last_letters(speech.start, speech.start + count, limit.band)
   }))
+}
+
+fn Timeline.anyone_heard_before(self, limit: Spot) -> Heard? {
+  begun = @begun[limit.band]
+  begun[..begun.partition_point(each => each.column < limit.column)].last()?.latest
 }
 
 // The others' words that end last, or the listener's own if she has said a whole word since.

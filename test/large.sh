@@ -57,6 +57,28 @@ for script in monologue chain chorus narration; do
   [ "$(overlap loops $script | sed 1d | cut -f 4 | uniq)" = start ]
 done
 
+# One speech is interrupted all the way through, and a third voice cuts in on each interrupter first.
+awk -v count=$count 'BEGIN {
+  printf "ANA:"
+  for (i = 1; i <= count; i++) printf " y entonces le dije [a%d|que no", i
+  print ""
+  for (i = 1; i <= count; i++) {
+    printf "VOZ %d: yo [b%d|sólo [a%d|quería\nECO %d: [b%d|vete\n", i % 50, i, i, i % 50, i
+  }
+}' > crowd
+overlap align crowd --width 40 | overlap unalign | overlap loops > table
+overlap loops crowd | cmp table -
+timeout 10 "$PROGRAM" parts crowd > parts
+[ "$(grep -c '^> over ANA: .*y entonces$' parts)" = $count ]
+
+# Each overlap has to wait for ANA's first speech, which can't end until the last line.
+awk -v count=$count 'BEGIN {
+  print "ANA: oye [fin|tú"
+  for (i = 1; i <= count; i++) printf "ANA: ya [m%d|voy\nLUIS: pues [m%d|corre\n", i, i
+  print "EVA: [fin|yo"
+}' > queue
+[ "$(overlap align queue | grep -c '+:')" = 0 ]
+
 # Every loop has the same point's name and continues the same actor, and an empty loop follows it.
 awk -v count=$count 'BEGIN {
   print "ANA (OFF): hola"
