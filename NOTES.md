@@ -2,6 +2,7 @@
 
 ## Open questions
 - Which gives way when an overlap can't be played by itself? Actors' own orders can put another overlap's meeting point in the middle of it, though no outside speech is listed there. The two then share their lines. But a speech that meets nobody is still waited for, so one that comes due meanwhile breaks them off, against rule 15.
+- Should rule 14 reach a speech that's still inside the overlap? If LUIS has `Yo [a|no. [b|Espera.`, and ANA has a long speech from `a` and then `Ya [b|vete.`, her second is cued by his `Yo no.` The ticket leaves other cues as they were, so that one is too.
 
 ## Rules that must always hold
 1. Brackets that mark the same moment share a column in the same block, and no other brackets do.
@@ -24,6 +25,7 @@
 - Names of actors and of points ignore case, but not accents. The first spelling is the one that's printed.
 - A speech's label is its actor's name, one space and its direction as typed, with a run of spaces as one. The margin fits the widest label. Cues, `with` and refusals of an order name the actor alone, and `--actor` ignores a direction.
 - An actor's name can't end with `+`, so `ANA+ (OFF):` is refused. The `+` goes after the direction.
+- A line whose every colon is inside parentheses is refused for its direction, even if it has no actor before them, as `(TODOS: Hola.` hasn't.
 - Columns are counted as a terminal shows them, from left to right, with a tab stop every 8. Other control characters, and marks that turn the text around, are refused. A byte order mark before a name or a note is dropped.
 - An empty speech is refused. A `NAME+:` that begins a speech in a new loop is like any other: it can't be empty, or finish a word or add a mark to one from the loop before.
 - Square brackets mark nothing but overlaps, and a `]` that lines up with nothing is kept. Only a blank line or a heading ends a block.
@@ -34,6 +36,7 @@
 - A speech that meets nobody gets a block to itself. If it's listed in the middle of an overlap, the others wait for it at their next meeting point with a later speech.
 - An overlap is all the speeches that a chain of meeting points ties together. One with no outside speech listed inside it doesn't begin until its actors have finished their earlier speeches.
 - To close a gap before a bracket, a speech begins later, and those that it's tied to move with it. They stop short of opening or widening another gap, of an actor's own next speech, of another moment's column and of the page's edge. A speech that goes on from an earlier line isn't moved.
+- Lines are broken before gaps are closed, so an overlap can need a column or two more room than it finally fills.
 - A note never divides a speech. One above `NAME+:` belongs to the next new speech in its loop, or else to the loop's end.
 - A speech that begins before one listed above it has that one's notes printed above it too, and keeps them when the page is read back.
 - An actor waits if they're silent while somebody else says a whole word, going by the columns of a page with no right edge.

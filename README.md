@@ -60,6 +60,16 @@ $ out/overlap parts out/cena.edit --actor mamá --cue-words 4
     Siéntense, que se enfría el mole.
 ```
 
+Given room, a speech runs without a gap up to the first bracket that ties it to those already speaking, whichever way that faces. Whoever it meets on the way moves with it, as far as their other meeting points allow, and the cues follow that timing:
+
+```
+ANA:   Te dije que no vinieras a esta casa [nunca.
+LUIS:                      Yo sólo [quería [verte.
+EVA:                               [¡Vete!
+```
+
+A speech that follows an overlap is cued by the other actors' last words, or by its actor's own if she has said a whole word since.
+
 A translation can cross two meeting points. Every command refuses that:
 
 ```
@@ -142,6 +152,9 @@ In an editable script:
 ## Limits that can mislead
 
 Each of these can give a wrong result with no warning:
+- **Only a bracket fixes where a speech begins.** The spaces before its first word aren't kept, so its first words run up to its first bracket, wherever they were typed. A speech that meets nobody takes a turn of its own.
+- **A line that's wrapped to the margin and has a colon is a new actor.** Below `ANA: Te lo digo muy`, the line `claro: no vuelvas.` goes to "claro". Indent it past her name.
+- **A name or a note that's indented directly below a speech is spoken,** if it's past the name above. Below `ANA: Hola.`, an indented `LUIS: Qué tal.` or `# 00:04:31` becomes her words, and is counted with them.
 - **A `]` that's been knocked out of line** is kept, and meets nobody, so its meeting point is lost. Only a `[` has to line up.
 - **`[risas]` above or below another bracket** is read as an overlap, if its `[` shares that bracket's column. Anywhere else it's refused. Write `(risas)`.
 - **Overlaps with no blank line or heading between them** are one block, so brackets that share a column by chance become one moment. That's only refused if it makes the order impossible.
@@ -161,6 +174,7 @@ The proofs and checks all start from the script as the program read it. The read
 
 These checks don't look at:
 - the order of different actors' speeches, where no bracket ties them
+- where a speech begins, or whether it has a gap or is broken off
 - a page's notes and timecodes, an empty loop's heading, the indentation, the width, or whether a blank line is needed
 - the text that `unalign`, `parts` and `loops` print, or which lines `--loop` picks
 
@@ -174,6 +188,7 @@ These checks don't look at:
 **Only tested,** on examples and on random scripts against plain models. The scripts have combining accents, wide and invisible characters, punctuation, directions, notes and lone brackets.
 - The checks above never fail, so each script is either set or refused.
 - Both notations are read rightly, including random pages with tabs, uneven margins and continued lines.
+- Neither a direction nor a line indented past the name above makes a new actor. That's also tried on every direction of up to six parentheses, colons, letters and spaces.
 - A word keeps its punctuation, wherever the brackets are. That's also tried on every run of up to six letters, marks, spaces and brackets.
 - A page reads back with the same words, directions, notes and overlaps.
 - Each loop keeps its own words and overlaps through `align` and `unalign`, and its share of a part is what it would have as a script by itself, under its heading.
@@ -181,9 +196,12 @@ These checks don't look at:
 - A compact page reads back as the usual page does. It has one blank line above each heading that isn't its first line, and no other that it could do without.
 - A refusal gives the right actors, points, lines and columns.
 - Speeches are heard in the order that they're listed, unless an overlap spans them, and nobody talks over one that meets nobody.
+- Given room, an overlap with no outside speech listed inside it has each speech on one line, but for the one case in NOTES.md's open questions.
+- A speech's first words run up to its first bracket, and a scene in which nobody pauses is set as it was played, however its speeches are listed. Where some gap has to stay, only examples test where it goes.
 - No line of a page or a part is too wide, unless it can't be broken.
 - A direction adds itself to its actor's part, and changes nothing else in any part.
 - A part has its actor's words, and the right cue at each entrance. Where a cue is chosen by counting columns, the model accepts either reading of a word that straddles the column.
+- A speech that follows an overlap isn't cued by words that its actor has talked past.
 - Nobody else says a whole word between a cue and its entrance, and an actor who's silent for another's whole word has a cue to go on.
 
 Widths come from Stet's Unicode tables. An editor or a font that draws a character at another width will show the brackets out of line.
