@@ -151,16 +151,33 @@ In an editable script:
 
 ## Limits that can mislead
 
-Each of these can give a wrong result with no warning:
-- **Only a bracket fixes where a speech begins.** The spaces before its first word aren't kept, so its first words run up to its first bracket, wherever they were typed. A speech that meets nobody takes a turn of its own.
+Each of these can give a wrong result with no warning.
+
+### Actors and words
 - **A line that's wrapped to the margin and has a colon is a new actor.** Below `ANA: Te lo digo muy`, the line `claro: no vuelvas.` goes to "claro". Indent it past her name.
-- **A name or a note that's indented directly below a speech is spoken,** if it's past the name above. Below `ANA: Hola.`, an indented `LUIS: Qué tal.` or `# 00:04:31` becomes her words, and is counted with them.
-- **A `]` that's been knocked out of line** is kept, and meets nobody, so its meeting point is lost. Only a `[` has to line up.
-- **`[risas]` above or below another bracket** is read as an overlap, if its `[` shares that bracket's column. Anywhere else it's refused. Write `(risas)`.
-- **Overlaps with no blank line or heading between them** are one block, so brackets that share a column by chance become one moment. That's only refused if it makes the order impossible.
-- **Speeches listed out of turn** are moved to fit their meeting points. Only each actor's own order is binding, so an answer can come out ahead of its question.
-- **A note above `NAME+:`** moves down to the loop's next new speech, or to its end if there's none. The continued words stay under the earlier note or timecode.
-- **A mistyped heading,** such as `# Loop12` or `# Loop: 12`, is an ordinary note, so its speeches count toward the loop above. So do those below a heading that's indented past the name on the line above, which is read as that speech's words.
+- **`ANA y LUIS:` is a third actor,** and so is a name with an invisible character in it.
+- **A name or a note that's indented directly below a speech is spoken,** if it's past the name above. Below `ANA: Hola.`, an indented `LUIS: Qué tal.`, `# 00:04:31` or `# Loop 2` becomes her words, and is counted with them.
+- **A sign can be mistaken.** A word's own `·` just before a bracket, as in `col·[legi`, is taken for padding. `loops` counts a lone `♪` as a word, like a lone `-`, an invisible character or anything else that isn't in the list of punctuation.
+
+### Loops and notes
+- **A mistyped heading is an ordinary note,** so its speeches count toward the loop above. That's so of `# Loop12`, `# Loop: 12` and a heading with a no-break space before its number. The other way round, a remark that begins `# Loop 3` is a heading.
+- **A note above `NAME+:` moves down** to the loop's next new speech, or to its end if there's none. The continued words stay under the earlier note or timecode.
+
+### Overlaps that are lost or invented
+- **A meeting point can go missing.** A `]` that's been knocked out of line is kept, and meets nobody. An overlap that a translation drops from both speeches goes unnoticed.
+- **Brackets that share a column by chance become one moment,** if no blank line or heading is between them. That's only refused if it makes the order impossible. It goes for `[risas]` too, whose `[` is refused anywhere else, so write `(risas)`.
+- **Editable scenes that are joined with no heading between them share their points' names,** so each scene's `m1` becomes the same moment.
+- **An editor or a font can show brackets out of line,** if it draws a character at another width than Stet's Unicode tables give.
+
+### Who speaks when
+- **Only a bracket fixes where a speech begins.** The spaces before its first word aren't kept, so its first words run up to its first bracket, wherever they were typed. A speech that meets nobody takes a turn of its own, and two conversations in one block become one after the other.
+- **An answer can move ahead of its question.** One that's typed with `NAME+:` does, since it joins its actor's earlier speech. Speeches that are listed out of turn are also moved to fit their meeting points, since only each actor's own order is binding.
+- **Tangled overlaps can be broken off, however wide the page.** Actors' own orders can pass one overlap through another. A speech that meets nobody and comes due meanwhile is still waited for, though it's listed outside them.
+- **A narrow page can show a pause that the cues don't have,** since they go by a page with no right edge.
+
+### Cues
+- **A speech that's still tied into an overlap can be cued by words that are long past.** If LUIS has `Yo [a|no. [b|Espera.`, and ANA has a long speech from `a` and then `Ya [b|vete.`, her second is cued by his `Yo no.`
+- **A speech that begins during another's first word can be cued `at the start`,** if that word has a bracket inside it.
 
 ## What's proved, and what's tested
 
@@ -196,12 +213,10 @@ These checks don't look at:
 - A compact page reads back as the usual page does. It has one blank line above each heading that isn't its first line, and no other that it could do without.
 - A refusal gives the right actors, points, lines and columns.
 - Speeches are heard in the order that they're listed, unless an overlap spans them, and nobody talks over one that meets nobody.
-- Given room, an overlap with no outside speech listed inside it has each speech on one line, but for the one case in NOTES.md's open questions.
+- Given room, an overlap with no outside speech listed inside it has each speech on one line, but for tangled overlaps.
 - A speech's first words run up to its first bracket, and a scene in which nobody pauses is set as it was played, however its speeches are listed. Where some gap has to stay, only examples test where it goes.
 - No line of a page or a part is too wide, unless it can't be broken.
 - A direction adds itself to its actor's part, and changes nothing else in any part.
 - A part has its actor's words, and the right cue at each entrance. Where a cue is chosen by counting columns, the model accepts either reading of a word that straddles the column.
 - A speech that follows an overlap isn't cued by words that its actor has talked past.
 - Nobody else says a whole word between a cue and its entrance, and an actor who's silent for another's whole word has a cue to go on.
-
-Widths come from Stet's Unicode tables. An editor or a font that draws a character at another width will show the brackets out of line.
