@@ -744,3 +744,128 @@ test "a third voice moves with a speech that only ends with another" with scenar
     expect run_command("align", input: input) == CommandResult { stdout }
   })
 }
+
+test "a word is broken at its second bracket, and goes on in the next block" with scenarios {
+  input = "ANA: Fue tu [a|cul|b]pa.\nLUIS: [a|¡Nunca jamás!|b]\n"
+  stdout = """
+    ANA:   Fue tu [cul·
+    LUIS:         [¡Nunca
+
+    ANA+:        ]pa.
+    LUIS+: jamás!]
+
+    """
+
+  with_tool(() => {
+    expect run_command("align --width 22", input: input) == CommandResult { stdout }
+  })
+}
+
+test "unalign lines up brackets by tab stops, and keeps those that end alone" with scenarios {
+  input = "ANA:\tYo no\t[fui.]\nLUIS:\t\t[¡Claro que sí!]\n"
+  stdout = "ANA: Yo no [m1|fui.|]\nLUIS: [m1|¡Claro que sí!|]\n"
+  with_tool(() => {
+    expect run_command("unalign", input: input) == CommandResult { stdout }
+  })
+}
+
+test "a refusal names the file that was read" with scenarios {
+  stderr = """
+    cena.txt:1:17: this [ lines up with no other bracket in its block
+    cena.txt:2:14: this [ lines up with no other bracket in its block
+
+    """
+
+  with_tool(() => {
+    scenarios.write_file("cena.txt", "ANA:   Yo nunca [fui.\nLUIS:        [¡Claro!\n")
+    expect run_command("unalign cena.txt") == CommandResult { exit_code: 1, stderr }
+  })
+}
+
+test "each of three voices has a cue for every entrance" with scenarios {
+  input = """
+    ANA: Te dije que no vinieras a esta casa [m1|nunca.
+    LUIS: Yo sólo [m2|quería [m1|verte.
+    EVA: [m2|¡Vete!
+    """
+
+  stdout = """
+    == ANA ==
+
+    > at the start
+        Te dije que no vinieras a esta casa
+    > over LUIS: Yo sólo quería
+        [nunca.
+
+
+    == LUIS ==
+
+    > over ANA: Te dije que no vinieras
+        Yo sólo [quería
+    > over ANA: … que no vinieras a esta casa
+        [verte.
+
+
+    == EVA ==
+
+    > over LUIS: Yo sólo
+        [¡Vete!
+
+    """
+
+  with_tool(() => {
+    expect run_command("parts", input: input) == CommandResult { stdout }
+  })
+}
+
+test "a narrow part wraps its words, and a cue that ends inside a word" with scenarios {
+  input = "ANA: Lo dijiste ayer en la ce[a|na.\nLUIS: [a|¡Yo nunca dije semejante cosa!\n"
+  stdout = """
+    == LUIS ==
+
+    > over ANA: … en la
+    > ce-
+        [¡Yo nunca dije
+        semejante cosa!
+
+    """
+
+  with_tool(() => {
+    expect run_command("parts --actor luis --cue-words 3 --width 20", input: input)
+      == CommandResult { stdout }
+  })
+}
+
+test "an overlap waits for a speech that's listed inside it and meets nobody" with scenarios {
+  input = "ANA: Yo [a|no fui, te [b|lo juro.\nLUIS: [a|¡Ja!\nEVA: Calma.\nLUIS: [b|¡Mientes!\n"
+  stdout = """
+    ANA:   Yo [no fui, te
+    LUIS:     [¡Ja!
+
+    EVA:   Calma.
+
+    ANA+:  [lo juro.
+    LUIS:  [¡Mientes!
+
+    """
+
+  with_tool(() => {
+    expect run_command("align", input: input) == CommandResult { stdout }
+  })
+}
+
+test "the loop start has the notes and speeches above the first heading" with scenarios {
+  input = "# Capítulo 1\nNARRADOR: Era de noche.\n# Loop 1\nANA: Hola.\n"
+  stdout = "# Capítulo 1\n\nNARRADOR:  Era de noche.\n"
+  with_tool(() => {
+    expect run_command("align --loop start", input: input) == CommandResult { stdout }
+  })
+}
+
+test "an actor who isn't in the cast exits with 2" with scenarios {
+  stderr = "overlap: eva isn't in the cast (ANA, LUIS)\n"
+  with_tool(() => {
+    expect run_command("parts --actor eva", input: "ANA: Hola.\nLUIS: Adiós.\n")
+      == CommandResult { exit_code: 2, stderr }
+  })
+}
