@@ -1,8 +1,8 @@
 // Finds each entrance, and the words that an actor listens for before making it. Who speaks when
 // is read from a layout with no right edge, so that the cues don't depend on a page's width.
 import unicode { display_width }
-import ./layout { Row }
-import ./rules { Spot }
+import ./layout
+import ./rules { Row, Spot }
 import ./script { Script }
 
 // A speech as far as this piece's end, or only as far as its lead.

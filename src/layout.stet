@@ -3,7 +3,7 @@
 import unicode { display_width }
 import ./order
 import ./overlaps { Overlap }
-import ./rules
+import ./rules { Row }
 import ./script { Piece, Script }
 import ./timing
 
@@ -275,9 +275,6 @@ fn Setter.set(edit self, script: Script, index: Int, column: Int) {
     @put_off.push(next, is_listed_first)
   }
 }
-
-// The pieces in start..end, which are all that one speech has in one band.
-pub data Row { speech: Int, start: Int, end: Int }
 
 // Each band has only its own rows, in the script's order.
 pub spec fn are_bands(pieces: [Piece], spots: [rules.Spot], bands: [List<Row>]) -> Bool {

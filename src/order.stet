@@ -1,6 +1,5 @@
 // Finds meeting points that demand an impossible order.
 import graph
-import ./layout
 import ./refusal { Refusal }
 import ./rules
 import ./script { Bracket, Script }

@@ -1,11 +1,11 @@
 // Prints a script in the aligned notation.
 import unicode { display_width }
 import ./compact
-import ./layout { Row }
+import ./layout
 import ./loops
 import ./proofreader
 import ./script { Script, tie }
-import ./rules
+import ./rules { Row }
 
 pub fn write(script: Script, width: Int, is_compact: Bool = false) -> Text {
   claim if succeeds {

@@ -1,11 +1,16 @@
 // What a layout has to be, and what shows that a script has none. The searches for each are free to
 // change, because these checks pass every answer before it's used.
-import ./layout { Row }
-import ./order
 import ./script { Piece }
 
-// The column is that of the piece's bracket, or else of its first letter. 0 is just past the names.
+// Where a piece's bracket is, or else its first letter. The rules judge spots of two kinds:
+// - In a layout, `band` counts the groups of rows that are heard together, and column 0 is just
+//   past the names.
+// - From the proofreader, `band` counts the printed page's blocks, each of which may hold several
+//   bands, and column 0 is the page's left edge. Only the brackets' spots mean anything there.
 pub data Spot { band: Int, column: Int }
+
+// The pieces in start..end, which are all that one speech has in one band.
+pub data Row { speech: Int, start: Int, end: Int }
 
 // Two of one actor's pieces that hold brackets, in the order that they're spoken.
 pub data Step { from: Int, to: Int }
