@@ -1,10 +1,10 @@
 // Reads a finished page against its script. It knows nothing of the layout, and goes by the text
 // alone, as the studio will.
 import unicode { display_width }
+import ./labels
 import ./loops
 import ./rules { Spot }
 import ./script { Script, tie }
-import ./source
 
 // Returns the block and the column in which each piece's bracket is printed. It's none unless the
 // page has, besides notes, just each actor's pieces, in order and under their speech's label and
@@ -42,7 +42,7 @@ fn Proofreader.accepts_line(edit self, script: Script, line: Str) -> Bool {
     return true
   }
 
-  end_of_label = if line.starts_with(" ") { 0 } else { source.end_of_label(line) else return false }
+  end_of_label = if line.starts_with(" ") { 0 } else { labels.find_colon(line) else return false }
   label = line[..end_of_label]
   if not label.is_empty() { @above = @actors.get(label.trim_suffix("+")) }
   actor = @above else return false

@@ -1,6 +1,7 @@
 // Reads what the aligned and the editable notations share: names, notes, loops, blocks and
 // continued lines. It leaves the meaning of a bracket to each notation.
 import unicode
+import ./labels { Label }
 import ./loops { Loop }
 import ./refusal { Position, Refusal }
 
@@ -108,29 +109,22 @@ fn Reader.add_note(edit self, note: Str, at: Position) {
 fn Reader.current_loop(self) -> Int { @source.loops.size - 1 }
 
 fn Reader.add_named_line(edit self, line: Str, at: Position) {
-  if has_broken_direction(line) {
-    fail Refusal(at, "a direction has to be closed, and to end the name, as in \"NAME (OFF):\"")
-  }
-
-  (label, words) = split_label(line) else fail Refusal(
-    at,
-    "expected \"NAME:\", a note after #, or words indented past the name above",
-  )
-
-  draft = @draft_for(label.trim(), at)
+  label = labels.parse(line) catch e { fail Refusal(at, e.message) }
+  draft = @draft_for(label, at)
+  words = line[label.size + 1..]
   start = Position { ..at, column: advance(0, line[..line.size - words.trim_start().size]) + 1 }
   @source.drafts[draft].tokens.append(tokenize(words.trim(), start, @block))
-  @above = Above { draft, indent: advance(0, label) + 1 }
+  @above = Above { draft, indent: advance(0, line[..label.size]) + 1 }
 }
 
 // Returns the speech that a label such as "ANA" or "ANA (OFF)" begins, or that "ANA+" continues.
 // No speech runs past a heading, so there "ANA+" begins another with the same direction.
-fn Reader.draft_for(edit self, label: Str, at: Position) -> Int {
-  (name, typed_direction) = split_direction(name_in(label))
-  var direction = typed_direction
+fn Reader.draft_for(edit self, label: Label, at: Position) -> Int {
+  name = label.actor
+  var direction = label.direction
   key = key_of(name)
   latest: Int? = @latest_drafts.get(key)
-  if label.ends_with("+") {
+  if label.is_continuation {
     draft = latest else fail Refusal(at, "{name} has no earlier speech to continue")
     speech = @source.drafts[draft]
     if direction is some(given) and speech.direction.map(key_of) != key_of(given) {
@@ -152,55 +146,13 @@ fn Reader.draft_for(edit self, label: Str, at: Position) -> Int {
   @source.drafts.size - 1
 }
 
-// Two names are one actor's if they have the same key.
-pub fn actor_key(name: Str) -> Text { key_of(split_direction(name).0) }
+// Two names are one actor's if they have the same key, whatever directions follow them.
+pub fn actor_key(name: Str) -> Text {
+  (actor, _) = labels.split_direction(name) else return key_of(name)
+  key_of(actor)
+}
 
 fn key_of(text: Str) -> Text { unicode.name_key(unicode.words(text).join(" ")) }
-
-// Splits "ANA (OFF)" into its actor and its direction. A name such as "(TODOS)" is all actor.
-fn split_direction(name: Str) -> (Text, Text?) {
-  (before, rest) = unicode.split_prefix_where(name, char => char != '(')
-  direction = unicode.trim(rest)
-  if before.is_blank() or not direction.ends_with(")") { return (name, none) }
-  (unicode.split_suffix_where(before, char => char.is_space()).0, direction)
-}
-
-fn name_in(label: Str) -> Text { label.trim().trim_suffix("+").words().list().join(" ") }
-
-// Where the colon that ends a line's name is. That's the first outside parentheses.
-pub fn end_of_label(line: Str) -> Int? {
-  var depth = 0
-  for at, byte in line.bytes {
-    match byte {
-      '(' => depth += 1
-      ')' if depth > 0 => depth -= 1
-      ':' if depth == 0 => return at
-      else => {}
-    }
-  }
-
-  none
-}
-
-// Whether a direction takes in all of a line's colons, or has more of the name after it.
-fn has_broken_direction(line: Str) -> Bool {
-  end = end_of_label(line) else return line.has(':')
-  (actor, _) = split_direction(name_in(line[..end]))
-  actor.has('(') and not actor.cut('(').0.is_blank()
-}
-
-// Splits a line at the colon after its name, if it has one.
-fn split_label(line: Str) -> (Str, Str)? {
-  end = try end_of_label(line)
-  label = line[..end]
-  words = line[end + 1..]
-  name = name_in(label)
-  (actor, _) = split_direction(name)
-  if actor.is_empty() or actor.ends_with("+") or name.has('[') or name.has(']') { return none }
-
-  is_timecode = label[label.size - 1].is_digit() and words.size > 0 and words[0].is_digit()
-  if is_timecode { none } else { (label, words) }
-}
 
 const blanks = ascii_set(" \t")
 const separators = ascii_set(" \t[]")
