@@ -1,6 +1,6 @@
 // Gives each piece a spot on the page. A page is a series of bands, like the systems of a musical
 // score: time runs from left to right in each, and each speech that's under way has a row in it.
-import unicode { display_width }
+import ./band { Band }
 import ./order
 import ./rules { Row }
 import ./script { Piece, Script }
@@ -18,10 +18,9 @@ pub fn place(script: Script, room: Int) -> List<rules.Spot> {
   order.refuse_if_impossible(script)
 
   var setter = Setter {
-    room,
     turns: Turns(script),
+    band: Band(script, room),
     spots: List.filled(script.pieces.size, rules.Spot { band: 0, column: 0 }),
-    latest: List.filled(script.actors.size, none),
   }
 
   setter.set_all(script)
@@ -29,23 +28,13 @@ pub fn place(script: Script, room: Int) -> List<rules.Spot> {
   setter.spots
 }
 
-// An actor's latest piece, and where it is in its band's beats.
-data Latest { piece: Int, beat: Int }
-
+// Sets the pieces as their turns come, and decides when a band ends.
 type Setter {
-  room: Int,
   turns: Turns,
-  spots: List<rules.Spot>,
-  latest: List<Latest?>,  // for each actor
-  band: Int = 0,
-  beats: List<List<Int>> = [],  // this band's pieces as they were set, with a point's together
-  bracket_columns: Set<Int> = Set(),  // those that this band's points have taken
-
-  // Where in `beats` a speech came in without meeting anyone yet. The band is split there after
-  // all, unless a speech from before goes on in it, and so would be broken off.
-  seams: List<Int> = [],
-
+  band: Band,
   held_over: Deque<Int> = Deque(),  // the pieces that are ready, but didn't fit in this band
+  bands_ended: Int = 0,
+  spots: List<rules.Spot>,  // a piece gets its spot when its band ends
 }
 
 // Takes the first of these steps that it can, again and again. Their order decides who speaks when.
@@ -77,7 +66,7 @@ fn Setter.set_all(edit self, script: Script) {
 
 // Whether someone in this band has just reached the point where a speech first meets them.
 fn Setter.is_awaited(self, script: Script, speech: Int) -> Bool {
-  script.first_meeting(speech).any(piece => @last_in_band(script, piece) == piece - 1)
+  script.first_meeting(speech).any(piece => @band.last_of_speech(script, piece) == piece - 1)
 }
 
 fn Setter.go_on_in_next_band(edit self, script: Script) {
@@ -93,93 +82,39 @@ fn Setter.go_on_in_next_band(edit self, script: Script) {
 
 // Calls a speech once everyone else has finished, or is waiting at a meeting point.
 fn Setter.begin_new_turn(edit self, script: Script, speech: Int) {
-  meets_band = script.first_meeting(speech).any(piece => @last_in_band(script, piece) is not none)
+  meets_band =
+    script.first_meeting(speech).any(piece => @band.last_of_speech(script, piece) is not none)
   @turns.call(script, speech)
 
   // A speech that can't begin yet is no reason to break off the others.
   if meets_band or not @turns.is_anyone_ready() { return }
 
-  if @beats.last() is some(beat)
-      and @turns.may_speak_together(script.pieces[beat[0]].speech, speech) {
-    @seams.push(@beats.size)
+  if @band.last_piece() is some(last)
+      and @turns.may_speak_together(script.pieces[last].speech, speech) {
+    @band.add_seam()
   } else {
     @end_band(script)
   }
 }
 
-// The latest piece that this piece's speech has in this band.
-fn Setter.last_in_band(self, script: Script, index: Int) -> Int? {
-  piece = script.pieces[index]
-  last = try @latest[piece.actor]?.piece
-  if @spots[last].band == @band and script.pieces[last].speech == piece.speech {
-    last
+fn Setter.set_or_hold_over(edit self, script: Script, piece: Int) {
+  if @band.add_if_room(script, piece) {
+    script.each_piece_with(piece, index => @turns.advance(script, index))
   } else {
-    none
+    @held_over.push_back(piece)
   }
 }
 
 fn Setter.end_band(edit self, script: Script) {
-  var start = 0
-  for end in @seams + [@beats.size] {
-    if start == end { continue }
-    for beat in @beats[start..end] {
-      for piece in beat { @spots[piece].band = @band }
+  room = @band.room
+  @band.drain(script, (beats, leftmost) => {
+    for index, column in timing.final_columns(beats, leftmost, room) {
+      spot = rules.Spot { band: @bands_ended, column }
+      script.each_piece_with(beats[index].piece, piece => { @spots[piece] = spot })
     }
 
-    timing.close_gaps(script, @beats[start..end], @room, edit @spots)
-    @band += 1
-    start = end
-  }
-
-  @beats.clear()
-  @seams.clear()
-  @bracket_columns = Set()
-}
-
-fn Setter.set_or_hold_over(edit self, script: Script, index: Int) {
-  bracket = script.pieces[index].bracket
-  together: List<Int> = if bracket is some(own) { script.points[own.point].pieces } else { [index] }
-  var column = 0
-  for member in together {
-    column = max(column, @leftmost_column(script, member))
-    @join_seams_before(script, member)
-  }
-
-  // Two different moments in one column would be read as one.
-  while bracket is not none and @bracket_columns.has(column) { column += 1 }
-
-  is_too_wide = together.any(member => column + timing.room_needed(script, member) > @room)
-  if is_too_wide and not @beats.is_empty() {
-    @held_over.push_back(index)
-    return
-  }
-
-  if bracket is not none { @bracket_columns.add(column) }
-  for member in together { @set(script, member, column) }
-  @beats.push(together)
-}
-
-// Keeps the band whole between this piece and the one before it in its speech.
-fn Setter.join_seams_before(edit self, script: Script, index: Int) {
-  if @last_in_band(script, index) is none { return }
-
-  last_beat = @latest[script.pieces[index].actor]?.beat else return
-  while @seams.last() is some(seam) and seam > last_beat { _ = @seams.pop() }
-}
-
-fn Setter.leftmost_column(self, script: Script, index: Int) -> Int {
-  piece = script.pieces[index]
-  lead = display_width(piece.lead)
-  last = @latest[piece.actor]?.piece else return lead
-  if @spots[last].band != @band { return lead }
-  @spots[last].column + timing.distance(script, last, index)
-}
-
-fn Setter.set(edit self, script: Script, index: Int, column: Int) {
-  piece = script.pieces[index]
-  @spots[index] = rules.Spot { band: @band, column }
-  @latest[piece.actor] = Latest { piece: index, beat: @beats.size }
-  @turns.advance(script, index)
+    @bands_ended += 1
+  })
 }
 
 // Each band has only its own rows, in the script's order.

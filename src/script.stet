@@ -95,6 +95,15 @@ pub fn Script.first_meeting(self, speech: Int) -> [Int] {
   @points[point].pieces
 }
 
+// Visits all the pieces at this one's point, or just this one if it has no bracket.
+pub fn Script.each_piece_with(self, index: Int, visit: fn(Int)) {
+  if @pieces[index].bracket is some(bracket) {
+    for piece in @points[bracket.point].pieces { visit(piece) }
+  } else {
+    visit(index)
+  }
+}
+
 // Whether a piece follows the one before it in its speech with no space between them.
 pub fn Script.touches_previous(self, index: Int) -> Bool {
   piece = @pieces[index]

@@ -2,119 +2,57 @@
 // a gap wherever a speech reaches a bracket ahead of the others. That would look like a pause, so
 // the speech begins later instead, and those that it's tied to move with it.
 import graph
-import unicode { display_width }
-import ./rules { Spot }
-import ./script { Script }
+import ./beats { Beat, Columns, Link }
 
-// The fewest columns from an actor's piece to her next. Even a word that has no width takes one, so
-// that what follows it is later.
-pub fn distance(script: Script, previous: Int, index: Int) -> Int {
-  space = if script.touches_previous(index) { 0 } else { 1 }
-  max(script.pieces[previous].width_after_lead(), 1)
-    + space
-    + display_width(script.pieces[index].lead)
-}
+// Returns each beat's column. `leftmost` has those at which the beats were found to fit.
+pub fn final_columns(beats: [Beat], leftmost: [Int], room: Int) -> List<Int> {
+  if not beats.any(beat => beat.is_point) { return leftmost }
 
-// This saves a column for a "]" or a tie that follows the piece.
-pub fn room_needed(script: Script, index: Int) -> Int {
-  is_followed = index + 1 < script.pieces.size and script.touches_previous(index + 1)
-  script.pieces[index].width_after_lead() + if is_followed { 1 } else { 0 }
-}
+  // This fixes the brackets and all that follows them. The page's edge counts for more than a gap.
+  var columns: List<Int> = delayed_columns(beats, room) else leftmost
 
-// A beat is the pieces that share a spot: a word, or all of one point's brackets. `beats` has a
-// band's in an order that keeps each actor's own, and `spots` already has columns for them that
-// fit.
-pub fn close_gaps(script: Script, beats: [List<Int>], room: Int, edit spots: [Spot]) {
-  if beats.all(beat => script.pieces[beat[0]].bracket is none) { return }
-
-  chart = Chart(script, beats)
-  columns = chart.columns(room)
-
-  // Stepping past another moment's column can take a bracket over the edge.
-  if every index, beat in chart.beats { columns[index] + beat.room_needed <= room } {
-    for index, beat in beats {
-      for piece in beat { spots[piece].column = columns[index] }
-    }
-  }
-
-  for beat in beats {
-    for piece in beat { close_up_first_words(script, piece, edit spots) }
-  }
-}
-
-// A speech's first words hold nobody else up, so they always run up to its first bracket.
-fn close_up_first_words(script: Script, index: Int, edit spots: [Spot]) {
-  start = script.speech_of(index).start
-  if script.pieces[index].bracket is none or spots[start].band != spots[index].band { return }
-  for word in reverse start..index {
-    if script.pieces[word].bracket is not none { return }
-  }
-
-  for word in reverse start..index {
-    spots[word].column = spots[word + 1].column - distance(script, word, word + 1)
-  }
-}
-
-// An actor comes to a beat from an earlier one, which is at least `distance` columns before it.
-data Link { from: Int, distance: Int, is_in_speech: Bool }
-
-data Beat {
-  is_point: Bool,
-  links: List<Link> = [],
-  earliest: Int = 0,
-  room_needed: Int = 0,
-  is_continued: Bool = false,  // a speech goes on here from an earlier band, so it can't be put off
-}
-
-type Chart { beats: List<Beat> }
-
-fn Chart.new(script: Script, beats: [List<Int>]) -> Chart {
-  var chart = Chart { beats: [] }
-  var latest = Map<Int, (Int, Int)>()  // each actor's latest piece, and its beat
-  for index, pieces in beats {
-    var beat = Beat { is_point: script.pieces[pieces[0]].bracket is not none }
-    for at in pieces {
-      piece = script.pieces[at]
-      is_in_speech = at > script.speech_of(at).start
-      beat.room_needed = max(beat.room_needed, room_needed(script, at))
-      if latest.get(piece.actor) is some((previous, from)) {
-        link = Link { from, distance: distance(script, previous, at), is_in_speech }
-        beat.earliest = max(beat.earliest, chart.beats[from].earliest + link.distance)
-        beat.links.push(link)
-      } else {
-        beat.earliest = max(beat.earliest, display_width(piece.lead))
-        beat.is_continued = beat.is_continued or is_in_speech
+  // A speech's first words hold nobody else up and take no more room, so wherever its first bracket
+  // is, they're counted back from there.
+  for index, beat in reverse beats {
+    for link in beat.links {
+      if link.is_in_speech and beats[link.from].is_in_first_words {
+        columns[link.from] = columns[index] - link.distance
       }
-
-      latest[piece.actor] = (at, index)
     }
-
-    chart.beats.push(beat)
-  }
-
-  chart
-}
-
-// The columns that a link has to spare, while everything is as early as it can be.
-fn Chart.slack(self, link: Link, to: Beat) -> Int {
-  to.earliest - @beats[link.from].earliest - link.distance
-}
-
-fn Chart.columns(self, room: Int) -> List<Int> {
-  (groups, group_of) = @groups(room)
-  delays = allowed_delays(groups, wanted_delays(groups))
-  var columns = List<Int>(), taken = Set<Int>()
-  for index, beat in @beats {
-    var column = beat.earliest + delays[group_of[index]]
-    for link in beat.links { column = max(column, columns[link.from] + link.distance) }
-
-    // Two different moments in one column would be read as one.
-    while beat.is_point and taken.has(column) { column += 1 }
-    if beat.is_point { taken.add(column) }
-    columns.push(column)
   }
 
   columns
+}
+
+// Returns none if a beat wouldn't fit. No delay passes the edge, but a bracket can still be taken
+// over it by stepping past another moment's column, and a word can be too wide for any band.
+fn delayed_columns(beats: [Beat], room: Int) -> List<Int>? {
+  chart = Chart(beats)
+  (groups, group_of) = chart.groups(room)
+  delays = allowed_delays(groups, wanted_delays(groups))
+  var columns = Columns()
+  for index, beat in beats {
+    column = columns.first_free(beat, chart.earliest[index] + delays[group_of[index]])
+    if not beat.fits(column, room) { return none }
+    columns.push(beat, column)
+  }
+
+  columns.by_beat
+}
+
+// A band's beats, and the column that each would have if two moments could share one. Gaps are
+// measured from these, since two moments that clash there may not once they're delayed.
+type Chart { beats: [Beat], earliest: List<Int> }
+
+fn Chart.new(beats: [Beat]) -> Chart {
+  var earliest = List<Int>()
+  for beat in beats { earliest.push(beat.earliest(earliest)) }
+  Chart { beats, earliest }
+}
+
+// The columns that a link has to spare, while everything is as early as it can be.
+fn Chart.slack(self, link: Link, to: Int) -> Int {
+  @earliest[to] - @earliest[link.from] - link.distance
 }
 
 // A link to or from another group.
@@ -142,7 +80,7 @@ fn Chart.groups(self, room: Int) -> (List<Group>, List<Int>) {
     for link in beat.links {
       if not link.is_in_speech { continue }
       edges.push((link.from, to))
-      if @slack(link, beat) == 0 { edges.push((to, link.from)) }
+      if @slack(link, to) == 0 { edges.push((to, link.from)) }
     }
   }
 
@@ -153,14 +91,14 @@ fn Chart.groups(self, room: Int) -> (List<Group>, List<Int>) {
   var groups = List.filled(components.count, Group { spare_room: room })
   for index, beat in @beats {
     to = group_of[index]
-    groups[to].spare_room = min(groups[to].spare_room, room - beat.earliest - beat.room_needed)
+    groups[to].spare_room = min(groups[to].spare_room, room - @earliest[index] - beat.room_needed)
     if beat.is_continued { groups[to].is_continued = true }
-    if beat.is_point { groups[to].point_columns.push(beat.earliest) }
+    if beat.is_point { groups[to].point_columns.push(@earliest[index]) }
     for link in beat.links {
       from = group_of[link.from]
       if from == to { continue }
 
-      gap = Gap { other: from, slack: @slack(link, beat), is_in_speech: link.is_in_speech }
+      gap = Gap { other: from, slack: @slack(link, index), is_in_speech: link.is_in_speech }
       groups[to].gaps_before.push(gap)
       groups[from].gaps_after.push(Gap { ..gap, other: to })
     }

@@ -65,3 +65,14 @@ test "a speech that goes on from the line above isn't put off" {
   expect lines_of("A: larguísimamente dije [p|no [q|y\nB: [p|eh\nC: uno dos tres [q|y", 17)
     == ["A:larguísimamente", "    dije [no     [y", "B:     [eh", "C:uno dos tres [y"]
 }
+
+test "only first words move, if stepping past another moment would take a bracket over the edge" {
+  voices = "B: [q|no [p|y\nC: [q|ya basta|]\nD: [q|ya basta|]"
+  expect lines_of("{voices}\nA: uno dos tres [p|y\nE: eh [p|y", 15) == [
+    "B:[no          [y",
+    "C:[ya basta]",
+    "D:[ya basta ]",
+    "A:uno dos tres [y",
+    "E:          eh [y",
+  ]
+}
