@@ -114,64 +114,88 @@ fn is_sooner(one: Move, other: Move) -> Bool { one.delay < other.delay }
 
 fn is_later(one: Move, other: Move) -> Bool { one.delay > other.delay }
 
-// Draws together the groups that speeches join, each as far as the nearest that's been placed. If
-// a timing with no gaps exists, this is it.
+// The delays that have been chosen so far, for each group.
+data Placement { delays: List<Int>, is_placed: List<Bool> }
+
+fn Placement.new(count: Int) -> Placement {
+  Placement { delays: List.filled(count, 0), is_placed: List.filled(count, false) }
+}
+
+fn Placement.put(edit self, group: Int, delay: Int) {
+  @delays[group] = delay
+  @is_placed[group] = true
+}
+
+// If a timing with no gaps exists, this is it.
 fn wanted_delays(groups: [Group]) -> List<Int> {
-  var delays = List.filled(groups.size, 0), is_placed = List.filled(groups.size, false)
-  continued = groups.find_where(group => group.is_continued)
-  for root in [continued else 0] + List.filled_by(groups.size, group => group) {
-    var placed = List<Int>(), leading = Heap<Move>(), following = Heap<Move>()
-    leading.push(Move { group: root, delay: 0 }, is_sooner)
-    while (leading.pop(is_sooner) else following.pop(is_later)) is some(move) {
-      if is_placed[move.group] { continue }
+  var placement = Placement(groups.size)
 
-      // Only by putting off a continued speech could something begin before its earliest column.
-      delay = if continued == root { max(move.delay, 0) } else { move.delay }
-      delays[move.group] = delay
-      is_placed[move.group] = true
-      placed.push(move.group)
-      for gap in groups[move.group].gaps_before {
-        if gap.is_in_speech {
-          leading.push(Move { group: gap.other, delay: delay + gap.slack }, is_sooner)
-        }
-      }
+  // The continued speeches are all in one group, which can't be put off. So it's placed first, and
+  // the groups around it are measured from it.
+  if groups.find_where(group => group.is_continued) is some(continued) {
+    placement.draw_together(groups, continued)
+  }
 
-      for gap in groups[move.group].gaps_after {
-        if gap.is_in_speech {
-          following.push(Move { group: gap.other, delay: delay - gap.slack }, is_later)
-        }
+  for root in 0..groups.size {
+    if not placement.is_placed[root] { placement.draw_together(groups, root) }
+  }
+
+  placement.delays
+}
+
+// Places all the groups that speeches join to `root`, each touching one that's already placed.
+//
+// A group that leads into placed ones may only move up to the nearest of them, so the least of its
+// delays counts. One that follows placed ones has to clear them all, so the greatest counts. That
+// takes a heap for each. The leading groups go first, so that a following one has nothing placed
+// after it that it could run into.
+fn Placement.draw_together(edit self, groups: [Group], root: Int) {
+  var placed = List<Int>(), leading = Heap<Move>(), following = Heap<Move>()
+  leading.push(Move { group: root, delay: 0 }, is_sooner)
+  while (leading.pop(is_sooner) else following.pop(is_later)) is some(move) {
+    if @is_placed[move.group] { continue }
+
+    // A delay below 0 is made up for by putting off all the rest, which a continued speech forbids.
+    delay = if groups[root].is_continued { max(move.delay, 0) } else { move.delay }
+    @put(move.group, delay)
+    placed.push(move.group)
+    for gap in groups[move.group].gaps_before {
+      if gap.is_in_speech {
+        leading.push(Move { group: gap.other, delay: delay + gap.slack }, is_sooner)
       }
     }
 
-    least = placed.map(group => delays[group]).min() else continue
-    for group in placed { delays[group] -= least }
+    for gap in groups[move.group].gaps_after {
+      if gap.is_in_speech {
+        following.push(Move { group: gap.other, delay: delay - gap.slack }, is_later)
+      }
+    }
   }
 
-  delays
+  least = placed.map(group => @delays[group]).min() else panic("the root has been placed")
+  for group in placed { @delays[group] -= least }
 }
 
 // Cuts each delay short of the page's edge, an actor's next speech and another moment's column.
 fn allowed_delays(groups: [Group], wanted: [Int]) -> List<Int> {
-  var delays = List.filled(groups.size, 0), is_placed = List.filled(groups.size, false)
-  var moves = Heap<Move>(), taken = Set<Int>()
+  var placement = Placement(groups.size), moves = Heap<Move>(), taken = Set<Int>()
   for group, delay in wanted {
     moves.push(Move { group, delay: min(delay, max(groups[group].spare_room, 0)) }, is_sooner)
   }
 
   while moves.pop(is_sooner) is some(move) {
-    if is_placed[move.group] { continue }
+    if placement.is_placed[move.group] { continue }
 
     group = groups[move.group]
     var delay = move.delay
     while delay > 0 and group.point_columns.any(column => taken.has(column + delay)) { delay -= 1 }
 
-    delays[move.group] = delay
-    is_placed[move.group] = true
+    placement.put(move.group, delay)
     taken.extend(group.point_columns.map(column => column + delay))
     for gap in group.gaps_before {
       moves.push(Move { group: gap.other, delay: delay + gap.slack }, is_sooner)
     }
   }
 
-  delays
+  placement.delays
 }
