@@ -1,12 +1,9 @@
-// Finds each entrance, and the words that an actor listens for before making it. Who speaks when
-// is read from a layout with no right edge, so that the cues don't depend on a page's width.
-import unicode { display_width }
+// The rules for where an actor makes an entrance, and which words she listens for first. Who speaks
+// when is read from a layout with no right edge, so that the cues don't depend on a page's width.
 import ./layout
-import ./rules { Row, Spot }
+import ./rules { Row }
 import ./script { Script }
-
-// A speech as far as this piece's end, or only as far as its lead.
-pub data Heard { piece: Int, is_lead_only: Bool = false }
+import ./timeline { Heard, Timeline }
 
 pub type Cue =
   | beginning     // nothing comes before it in its loop
@@ -27,12 +24,12 @@ pub fn entrances(script: Script) -> List<List<Entrance>> {
   for band in timeline.bands {
     for row in band {
       is_continued = row.start > script.speeches[row.speech].start
-      if is_continued and timeline.next_letters(row.start) is none { continue }
+      if is_continued and timeline.spoken_piece_from(row.start) is none { continue }
 
-      by_speech[row.speech].push(timeline.entrance(row, row.start, timeline.cue_for_row(row)))
+      by_speech[row.speech].push(entrance_at(timeline, row, row.start, cue_for_row(timeline, row)))
       for piece in row.start + 1..row.end {
-        cue = timeline.cue_within_row(row, piece) else continue
-        by_speech[row.speech].push(timeline.entrance(row, piece, cue))
+        cue = cue_within_row(timeline, row, piece) else continue
+        by_speech[row.speech].push(entrance_at(timeline, row, piece, cue))
       }
     }
   }
@@ -40,172 +37,125 @@ pub fn entrances(script: Script) -> List<List<Entrance>> {
   by_speech
 }
 
-type Timeline {
-  script: read Script,
-  spots: [Spot],
-  bands: List<List<Row>>,
-  said: List<List<Heard>> = [],  // each band's words and parts of words, in the order that they end
-  begun: List<List<Begun>> = [],  // for each band, from left to right
-}
-
-// Of the words that a band has up to a column, the one that ends last.
-data Begun { column: Int, latest: Heard }
-
-fn Timeline.new(script: Script, spots: [Spot]) -> Timeline {
-  var timeline = Timeline { script, spots, bands: layout.bands(script, spots) }
-  timeline.said = timeline.bands.map(band => {
-    band.flat_map(row => said_in(script, row)).sorted_by(heard => timeline.end_of(heard))
-  })
-
-  timeline.begun = timeline.bands.map(band => timeline.begun_in(band))
-  timeline
-}
-
-// Asking every speech in a band for each entrance would be slow in an overlap of thousands.
-fn Timeline.begun_in(self, band: [Row]) -> List<Begun> {
-  var words = List<Heard>(), begun = List<Begun>()
-  if band.size == 1 { return begun }  // Nobody else comes in there.
-
-  for row in band {
-    for piece in row.start..row.end {
-      if @last_letters(piece, piece + 1, @spots[piece].band) is some(word) { words.push(word) }
-    }
-  }
-
-  words.sort_by_int(word => @spots[word.piece].column)
-  for word in words {
-    so_far: Heard = begun.last()?.latest else word
-
-    // A tie is settled by the order of the speeches.
-    pair = if so_far.piece < word.piece { [so_far, word] } else { [word, so_far] }
-    latest = @latest(pair) else panic("a pair isn't empty")
-    begun.push(Begun { column: @spots[word.piece].column, latest })
-  }
-
-  begun
-}
-
-fn said_in(script: Script, row: Row) -> List<Heard> {
-  var said = List<Heard>()
-  for piece in row.start..row.end {
-    if not script.pieces[piece].lead.is_empty() { said.push(Heard { piece, is_lead_only: true }) }
-    if not script.pieces[piece].text.is_empty() { said.push(Heard { piece }) }
-  }
-
-  said
-}
-
-fn Timeline.entrance(self, row: Row, index: Int, cue: Cue) -> Entrance {
-  joining = @partners_on_entering(row, index).filter(partner => @comes_in_at(partner))
-  Entrance { piece: index, cue, together_with: joining.map(each => @script.pieces[each].actor) }
+fn entrance_at(timeline: Timeline, row: Row, index: Int, cue: Cue) -> Entrance {
+  joining = partners_on_entering(timeline, row, index).filter(each => comes_in_at(timeline, each))
+  together_with = joining.map(each => timeline.script.pieces[each].actor)
+  Entrance { piece: index, cue, together_with }
 }
 
 // The other brackets at the moment when a piece begins: at its own, or at a "]" just before it. An
 // actor who begins with a lead is already speaking when the others come in at its bracket.
-fn Timeline.partners_on_entering(self, row: Row, index: Int) -> List<Int> {
-  piece = @script.pieces[index]
-  if piece.bracket is not none and piece.lead.is_empty() { return @partners(index) }
+fn partners_on_entering(timeline: Timeline, row: Row, index: Int) -> List<Int> {
+  script = timeline.script
+  if script.pieces[index].begins_with_bracket() { return script.partners(index) }
 
   is_after_stop = index > row.start
-    and @script.pieces[index - 1].is_bare(:closing)
-    and @start_column(index) == @end_column(index - 1) + 1
-  if is_after_stop { @partners(index - 1) } else { [] }
+    and script.pieces[index - 1].is_bare(:closing)
+    and timeline.piece_start(index) == timeline.piece_end(index - 1) + 1
+  if is_after_stop { script.partners(index - 1) } else { [] }
 }
 
 // Whether an actor breaks a silence at this piece's bracket, with no more waiting.
-fn Timeline.comes_in_at(self, index: Int) -> Bool {
-  @activity_before(index) == :silent
-    and @next_letters(index) is some(next)
-    and @heard_since(@end_column(index), next) is none
+fn comes_in_at(timeline: Timeline, index: Int) -> Bool {
+  activity_before(timeline, index) == :silent
+    and timeline.spoken_piece_from(index) is some(next)
+    and words_waited_for(timeline, timeline.piece_end(index), next) is none
 }
 
-fn Timeline.cue_for_row(self, row: Row) -> Cue {
-  piece = @script.pieces[row.start]
-  if piece.lead.is_empty() and @heard_from(@partners(row.start)) is some(heard) {
-    return @cue(heard, row.start)
+fn cue_for_row(timeline: Timeline, row: Row) -> Cue {
+  script = timeline.script
+  if script.pieces[row.start].begins_with_bracket()
+      and timeline.latest_before_brackets(script.partners(row.start)) is some(heard) {
+    return cue_by(timeline, heard, row.start)
   }
 
   // No bracket fixes the moment, so go by the columns: first of the speeches that this one meets.
-  spot = @spots[row.start]
-  start = Spot { ..spot, column: @start_column(row.start) }
-  met = @script.first_meeting(row.speech).map(partner => @script.pieces[partner].speech)
-  nearby = @heard_before(met, start) else @anyone_heard_before(start)
-  if nearby is some(heard) { return @cue(heard, row.start) }
+  met = script.first_meeting(row.speech).map(partner => script.pieces[partner].speech)
+  nearby = timeline.latest_begun_by(met, row) else timeline.latest_begun_by_anyone(row)
+  if nearby is some(heard) { return cue_by(timeline, heard, row.start) }
 
-  for band in reverse 0..spot.band {
-    if @script.loop_of(@bands[band][0].start) != @script.loop_of(row.start) { break }
-    if @last_heard_in(band, piece.actor) is some(heard) { return :after(heard) }
+  listener = script.pieces[row.start].actor
+  for band in reverse 0..timeline.spots[row.start].band {
+    if script.loop_of(timeline.bands[band][0].start) != script.loop_of(row.start) { break }
+    if closing_words(timeline, band, listener) is some(heard) { return :after(heard) }
   }
 
   :beginning
 }
 
-fn Timeline.cue_within_row(self, row: Row, index: Int) -> Cue? {
-  piece = @script.pieces[index]
+fn cue_within_row(timeline: Timeline, row: Row, index: Int) -> Cue? {
+  piece = timeline.script.pieces[index]
   if piece.has_bracket(:opening) and piece.lead.is_empty() and not piece.is_tied {
     // Someone who is speaking anyway takes no cue from an actor who had stopped or fallen silent.
-    own = @activity_before(index)
-    partners = @partners(index).filter(each => Int(@activity_before(each)) >= Int(own))
-    if @heard_from(partners) is some(heard) { return @cue(heard, index) }
+    own = activity_before(timeline, index)
+    partners = timeline.script.partners(index)
+    as_active = partners.filter(each => Int(activity_before(timeline, each)) >= Int(own))
+    if timeline.latest_before_brackets(as_active) is some(heard) {
+      return cue_by(timeline, heard, index)
+    }
   }
 
-  if piece.has_letters() { @cue_after_wait(row, index) } else { none }
+  if piece.has_letters() { cue_after_wait(timeline, row, index) } else { none }
 }
 
 // An actor who runs out of words waits for the others, and comes in again. The cue is from those
 // who share the brackets there, if they've spoken, and several overlaps may end in a row.
-fn Timeline.cue_after_wait(self, row: Row, index: Int) -> Cue? {
-  own = @last_letters(row.start, index, @spots[index].band) else Heard { piece: row.start }
-  last = try @heard_since(@end_of(own), index)
+fn cue_after_wait(timeline: Timeline, row: Row, index: Int) -> Cue? {
+  script = timeline.script
+  band = timeline.spots[index].band
+  own = timeline.last_letters(row.start, index, band) else Heard { piece: row.start }
+  last = try words_waited_for(timeline, timeline.letters_end(own), index)
 
-  var awaited: List<Int> = if @script.pieces[index].lead.is_empty() { @partners(index) } else { [] }
+  var awaited = List<Int>()
+  if script.pieces[index].begins_with_bracket() { awaited = script.partners(index) }
   for stop in reverse row.start..index {
-    if not @script.pieces[stop].is_bare(:closing) { break }
-    awaited.append(@partners(stop))
+    if not script.pieces[stop].is_bare(:closing) { break }
+    awaited.append(script.partners(stop))
   }
 
-  @cue(@heard_from(awaited) else last, index)
-}
-
-// The last that the others say before a piece, if they say a whole word after the column `since`.
-fn Timeline.heard_since(self, since: Int, index: Int) -> Heard? {
-  until = @start_column(index)
-  said = @said[@spots[index].band]
-  later = said[said.partition_point(heard => @end_of(heard) <= since)..]
-  between = later[..later.partition_point(heard => @end_of(heard) <= until)].filter(heard => {
-    @script.pieces[heard.piece].actor != @script.pieces[index].actor
-  })
-
-  // A word is whole if a space or a bracket parts it from the letters on each side.
-  piece = @script.pieces[index]
-  first_letter = if piece.bracket is not none and piece.lead.is_empty() { until + 1 } else { until }
-  has_word =
-    between.any(heard => since < @start_of(heard) < until and @end_of(heard) < first_letter)
-  if has_word { @latest(between) } else { none }
+  cue_by(timeline, timeline.latest_before_brackets(awaited) else last, index)
 }
 
 // Cues the piece `entrance` by these words, unless their speaker then had to wait for someone else.
-fn Timeline.cue(self, words: Heard, entrance: Int) -> Cue {
-  heard = @heard_since(@end_of(words), entrance) else words
-  is_unfinished = @has_more_to_say(heard) or @end_of(heard) > @start_column(entrance)
+fn cue_by(timeline: Timeline, words: Heard, entrance: Int) -> Cue {
+  heard = words_waited_for(timeline, timeline.letters_end(words), entrance) else words
+  is_unfinished =
+    timeline.has_more_to_say(heard) or timeline.letters_end(heard) > timeline.piece_start(entrance)
   if is_unfinished { :over(heard) } else { :after(heard) }
 }
 
-// Whether more letters follow in the same row.
-fn Timeline.has_more_to_say(self, heard: Heard) -> Bool {
-  (heard.is_lead_only and not @script.pieces[heard.piece].text.is_empty())
-    or @letters_after(heard.piece) is not none
+// An actor waits if the others say a whole word between the column `since` and her piece. Returns
+// the last that they say, or none if she doesn't wait.
+fn words_waited_for(timeline: Timeline, since: Int, index: Int) -> Heard? {
+  between = timeline.others_ending_between(since, index)
+  if between.is_empty() { return none }
+
+  // A word is whole if a space or a bracket parts it from the letters on each side.
+  until = timeline.piece_start(index)
+  first_letter = if timeline.script.pieces[index].begins_with_bracket() { until + 1 } else { until }
+  has_word = between.any(heard => {
+    since < timeline.letters_start(heard) < until and timeline.letters_end(heard) < first_letter
+  })
+
+  if has_word { timeline.latest(between) } else { none }
 }
 
-// The first piece that has letters, from this one to the end of its row.
-fn Timeline.next_letters(self, index: Int) -> Int? {
-  if @script.pieces[index].has_letters() { index } else { @letters_after(index) }
+// What cues a speech that follows a band: the others' words that end last, or the listener's own if
+// she has said a whole word since.
+fn closing_words(timeline: Timeline, band: Int, listener: Int) -> Heard? {
+  own = timeline.latest_in_band(band, actor => actor == listener)
+  other = timeline.latest_in_band(band, actor => actor != listener) else return own
+  if own is some(last) and is_word_after(timeline, last, other) { last } else { other }
 }
 
-fn Timeline.letters_after(self, index: Int) -> Int? {
-  rest = @script.pieces[index + 1..@script.speech_of(index).end]
-  next = index + 1 + try rest.find_where(piece => piece.has_letters())
-  if @spots[next].band == @spots[index].band { next } else { none }
+// Whether all of the word that `last` finishes comes after other words in its band.
+fn is_word_after(timeline: Timeline, last: Heard, other: Heard) -> Bool {
+  var piece = last.piece
+  while timeline.script.pieces[piece].is_tied { piece -= 1 }
+
+  first = Heard { piece, is_lead_only: not timeline.script.pieces[piece].lead.is_empty() }
+  timeline.spots[piece].band == timeline.spots[other.piece].band
+    and timeline.letters_start(first) >= timeline.letters_end(other)
 }
 
 // What an actor is doing on reaching a bracket, from the least to the most.
@@ -214,112 +164,11 @@ type Activity =
   | stopped  // has just come to a "]"
   | speaking
 
-fn Timeline.activity_before(self, index: Int) -> Activity {
-  own = @heard_at_bracket(index) else return :silent
-  if @heard_since(@end_of(own), index) is not none { return :silent }
+fn activity_before(timeline: Timeline, index: Int) -> Activity {
+  own = timeline.letters_before_bracket(index) else return :silent
+  if words_waited_for(timeline, timeline.letters_end(own), index) is not none { return :silent }
 
-  piece = @script.pieces[index]
-  is_in_word = piece.is_tied or not piece.lead.is_empty()
-  if not is_in_word and @script.pieces[index - 1].is_bare(:closing) { :stopped } else { :speaking }
-}
-
-// The other pieces at this one's meeting point.
-fn Timeline.partners(self, index: Int) -> List<Int> {
-  bracket = @script.pieces[index].bracket else return []
-  @script.points[bracket.point].pieces.filter(partner => partner != index)
-}
-
-fn Timeline.heard_from(self, brackets: [Int]) -> Heard? {
-  @latest(brackets.filter_map(index => @heard_at_bracket(index)))
-}
-
-fn Timeline.heard_at_bracket(self, index: Int) -> Heard? {
-  if not @script.pieces[index].lead.is_empty() { return Heard { piece: index, is_lead_only: true } }
-  @last_letters(@script.speech_of(index).start, index, @spots[index].band)
-}
-
-// The last word that any of these speeches begins to the left of a spot.
-fn Timeline.heard_before(self, speeches: [Int], limit: Spot) -> Heard? {
-  @latest(speeches.filter_map(index => {
-    speech = @script.speeches[index]
-    count = @spots[speech.start..speech.end].partition_point(spot => {
-      (spot.band, spot.column) < (limit.band, limit.column)
-    })
-
-    @last_letters(speech.start, speech.start + count, limit.band)
-  }))
-}
-
-fn Timeline.anyone_heard_before(self, limit: Spot) -> Heard? {
-  begun = @begun[limit.band]
-  begun[..begun.partition_point(each => each.column < limit.column)].last()?.latest
-}
-
-// The others' words that end last, or the listener's own if she has said a whole word since.
-fn Timeline.last_heard_in(self, band: Int, listener: Int) -> Heard? {
-  own: Heard? = @said[band].last_where(heard => @script.pieces[heard.piece].actor == listener)
-  other =
-    @said[band].last_where(heard => @script.pieces[heard.piece].actor != listener) else return own
-  if own is some(last) and @is_word_after(last, other) { last } else { other }
-}
-
-// Whether all of the word that `last` finishes comes after other words in its band.
-fn Timeline.is_word_after(self, last: Heard, other: Heard) -> Bool {
-  var piece = last.piece
-  while @script.pieces[piece].is_tied { piece -= 1 }
-
-  first = Heard { piece, is_lead_only: not @script.pieces[piece].lead.is_empty() }
-  @spots[piece].band == @spots[other.piece].band and @start_of(first) >= @end_of(other)
-}
-
-fn Timeline.last_letters(self, start: Int, end: Int, band: Int) -> Heard? {
-  piece = start + try @script.pieces[start..end].find_last_where(each => each.has_letters())
-  if @spots[piece].band != band { return none }
-  Heard { piece, is_lead_only: @script.pieces[piece].text.is_empty() }
-}
-
-fn Timeline.latest(self, candidates: [Heard]) -> Heard? {
-  claim (result is none) == candidates.is_empty()
-  claim if result is some(last) {
-    candidates.has(last) and every other in candidates { @end_of(other) <= @end_of(last) }
-  }
-
-  candidates.max_by(heard => @end_of(heard))
-}
-
-fn Timeline.start_of(self, heard: Heard) -> Int {
-  if heard.is_lead_only { return @start_column(heard.piece) }
-  @end_column(heard.piece) - display_width(@script.pieces[heard.piece].text)
-}
-
-fn Timeline.end_of(self, heard: Heard) -> Int {
-  if heard.is_lead_only { @spots[heard.piece].column } else { @end_column(heard.piece) }
-}
-
-fn Timeline.start_column(self, index: Int) -> Int {
-  @spots[index].column - display_width(@script.pieces[index].lead)
-}
-
-fn Timeline.end_column(self, index: Int) -> Int {
-  @spots[index].column + @script.pieces[index].width_after_lead()
-}
-
-// Returns the last `count` words heard, with a hyphen if the cue falls inside the last of them.
-pub fn Heard.words(self, script: Script, count: Int) -> Text {
-  var backward = List<Text>(), word = ""
-  if @is_lead_only or script.pieces.get(@piece + 1)?.is_tied == true { word = "-" }
-  for index in reverse script.speech_of(@piece).start..@piece + 1 {
-    piece = script.pieces[index]
-    is_cut = index == @piece and @is_lead_only
-    word = "{piece.lead}{if is_cut { "" } else { piece.text }}{word}"
-    if piece.is_tied or word.is_empty() { continue }
-    if backward.size == count {
-      backward.push("…")
-      break
-    }
-
-    backward.push(replace(edit word, ""))
-  }
-
-  backward.reversed().join(" ")
+  pieces = timeline.script.pieces
+  is_in_word = pieces[index].is_tied or not pieces[index].lead.is_empty()
+  if not is_in_word and pieces[index - 1].is_bare(:closing) { :stopped } else { :speaking }
 }

@@ -1,9 +1,10 @@
 // Prints actors' parts: their own words, under the cue for each entrance.
 import unicode
 import unicode/wrapping
-import ./cues { Entrance, Heard }
+import ./cues { Entrance }
 import ./loops
 import ./script { Script, Speech, tie }
+import ./timeline { Heard }
 
 pub data Style { width: Int, cue_words: Int }
 

@@ -60,6 +60,8 @@ pub fn Piece.has_bracket(self, side: Side) -> Bool {
 
 pub fn Piece.has_letters(self) -> Bool { not @lead.is_empty() or not @text.is_empty() }
 
+pub fn Piece.begins_with_bracket(self) -> Bool { @bracket is not none and @lead.is_empty() }
+
 // Whether it's this bracket and nothing else.
 pub fn Piece.is_bare(self, side: Side) -> Bool { @has_bracket(side) and not @has_letters() }
 
@@ -93,6 +95,12 @@ pub fn Script.label(self, speech: Speech) -> Text {
 pub fn Script.first_meeting(self, speech: Int) -> [Int] {
   point = @speeches[speech].first_shared_point else return []
   @points[point].pieces
+}
+
+// The other pieces at this one's meeting point.
+pub fn Script.partners(self, index: Int) -> List<Int> {
+  bracket = @pieces[index].bracket else return []
+  @points[bracket.point].pieces.filter(partner => partner != index)
 }
 
 // Visits all the pieces at this one's point, or just this one if it has no bracket.
