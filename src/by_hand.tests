@@ -3,11 +3,11 @@ import random
 import ./aligned
 import ./blame { check_blame }
 import ./editable
-import ./model { check_page, speeches_by_actor }
+import ./model { check_page, notes_in, speeches_by_actor }
 import ./page
 import ./samples {
   Item, Place, Turn, Width, can_be_performed, columns, names, notes, random_direction, random_mark,
-  syllables, typed,
+  spread, syllables, typed,
 }
 
 // Other ways to type each of `names`, for after its first time.
@@ -168,16 +168,15 @@ fn Typist.filled(self) -> Int { columns(@lines[@lines.size - 1]) }
 
 fn Typist.is_sound(self) -> Bool { @strays.is_empty() and can_be_performed(@turns) }
 
-test "a page typed by hand keeps its words, notes and overlaps" (seed: u16, width: Width) {
-  for offset in 0..10 {
-    typist = typed_by_hand(u32(Int(seed) * 10 + offset))
+test "a page typed by hand keeps its words, notes and overlaps" (first_seed: u16, width: Width) {
+  for seed in spread(first_seed, 10) {
+    typist = typed_by_hand(seed)
     if not typist.is_sound() { continue }
 
     script = editable.write(aligned.parse(typist.text("\n")))
     expect editable.write(aligned.parse(typist.text("\r\n"))) == script
     expect speeches_by_actor(script) == speeches_by_actor(typed(typist.turns))
-    expect script.lines().filter(line => line.starts_with("#")).join("\n")
-      == (typist.turns.flat_map(turn => turn.notes) + typist.heading).join("\n")
+    expect notes_in(script.lines()) == typist.turns.flat_map(turn => turn.notes) + typist.heading
     check_page(typist.turns, page.write(editable.parse(script), width))
   }
 }

@@ -6,7 +6,8 @@ import ./page
 import ./parts
 import ./samples {
   Item, Turn, Width, can_be_performed, columns, each_possible_script, items_of, label_of, margin_of,
-  names, points_of, random_turns, typed, without_brackets, without_directions, word_count, words_of,
+  names, points_of, random_turns, short_runs, typed, without_brackets, without_directions,
+  word_count, words_of,
 }
 import ./tally
 
@@ -144,44 +145,44 @@ test "a page reads back, and can be set at another width" (seed: u16, first: Wid
   })
 }
 
-// Each number stands for a different speech, shortest first. A second actor meets all its brackets.
-fn short_script(number: Int) -> List<Turn> {
-  var own = List<Item>(), other: List<Item> = [:letters("pues"), :space], digits = number
-  while digits > 0 {
-    point = own.size
-    kinds: List<Item> = [:letters("a"), :letters(","), :space, :opening(point), :closing(point)]
-    own.push(kinds[(digits - 1) % kinds.size])
-    if own[point] is :opening(_) | :closing(_) {
-      other.append([:opening(point), :letters("nunca"), :space])
-    }
+// A speech that's typed as this run. A second actor meets all its brackets.
+fn short_script(run: Str) -> List<Turn> {
+  var own = List<Item>(), other: List<Item> = [:letters("pues"), :space]
+  for point, char in run.char_list() {
+    own.push(match char {
+      ' ' => :space
+      '[' => :opening(point)
+      ']' => :closing(point)
+      else => :letters("{char}")
+    })
 
-    digits = (digits - 1) / kinds.size
+    if char is '[' | ']' { other.append([:opening(point), :letters("nunca"), :space]) }
   }
 
   [Turn { actor: 0, items: own }, Turn { actor: 1, items: other }]
 }
 
+fn each_short_script(check: fn(List<Turn>)) {
+  for run in short_runs("a, []") {
+    if not run.is_blank() { check(short_script(run)) }
+  }
+}
+
 test "every short run of letters, marks, spaces and brackets is set rightly, and reads back" {
   width = each(1, 72)
-  for number in 1..=5 + 25 + 125 + 625 + 3125 + 15625 {
-    turns = short_script(number)
-    if turns[0].items.all(item => item is :space) { continue }
-
+  each_short_script(turns => {
     printed = page.write(editable.parse(typed(turns)), width)
     check_page(turns, printed)
     expect speeches_by_actor(editable.write(aligned.parse(printed)))
       == speeches_by_actor(typed(turns))
-  }
+  })
 }
 
 test "the words are counted rightly in every short run of letters, marks, spaces and brackets" {
-  for number in 1..=5 + 25 + 125 + 625 + 3125 + 15625 {
-    turns = short_script(number)
-    if turns[0].items.all(item => item is :space) { continue }
-
+  each_short_script(turns => {
     expect tally.write(editable.parse(typed(turns))).lines()[1]
       == "ANA\t1\t{word_count(turns, 0)}\tstart"
-  }
+  })
 }
 
 test "no line is too wide for a page that has room for any bracket" (seed: u16, extra: Width) {

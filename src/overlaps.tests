@@ -5,7 +5,7 @@ import ./editable
 import ./layout
 import ./model { check_page }
 import ./page
-import ./samples { Item, Turn, Width, can_be_performed, columns, margin_of, names, typed }
+import ./samples { Item, Turn, Width, can_be_performed, columns, margin_of, names, spread, typed }
 import ./script { Script }
 
 // A scene as it was played, with nobody pausing in a speech. Time goes in beats of five columns,
@@ -116,8 +116,8 @@ fn tangled_turns(seed: u32) -> List<Turn> {
 }
 
 fn each_tangled_script(first_seed: u16, check: fn(List<Turn>, Script)) {
-  for offset in 0..200 {
-    turns = tangled_turns(u32(Int(first_seed) * 200 + offset))
+  for seed in spread(first_seed, 200) {
+    turns = tangled_turns(seed)
     if can_be_performed(turns) { check(turns, editable.parse(typed(turns))) }
   }
 }

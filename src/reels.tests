@@ -6,7 +6,9 @@ import ./editable
 import ./model { check_page, notes_in, speeches_by_actor }
 import ./page
 import ./parts
-import ./samples { Turn, Width, can_be_performed, names, notes, random_turns, typed, word_count }
+import ./samples {
+  Turn, Width, can_be_performed, names, notes, random_turns, spread, typed, word_count,
+}
 import ./tally
 
 // One loop, whose heading is a whole line, or nothing for the loop `start`.
@@ -35,8 +37,8 @@ fn random_reel(seed: u32) -> List<Scene> {
 
 // Gives each reel with its text in the editable notation.
 fn each_reel(first_seed: u16, check: fn(List<Scene>, Text)) {
-  for offset in 0..10 {
-    reel = random_reel(u32(Int(first_seed) * 10 + offset))
+  for seed in spread(first_seed, 10) {
+    reel = random_reel(seed)
     check(reel, reel.map(scene => scene.text()).join(""))
   }
 }

@@ -109,12 +109,32 @@ pub fn random_turns(seed: u32) -> List<Turn> {
   turns
 }
 
+// Spreads a test's generated seed over many scripts, none of which another seed gives.
+pub fn spread(seed: u16, count: Int) -> List<u32> {
+  List.filled_by(count, offset => u32(Int(seed) * count + offset))
+}
+
 pub fn each_possible_script(first_seed: u16, check: fn(List<Turn>)) {
-  for offset in 0..30 {
-    turns = random_turns(u32(Int(first_seed) * 30 + offset))
+  for seed in spread(first_seed, 30) {
+    turns = random_turns(seed)
     if can_be_performed(turns) { check(turns) }
   }
 }
+
+const longest_run = 6
+
+// Every text of up to `longest_run` of these characters, shortest first.
+pub fn short_runs(alphabet: Str) -> List<Text> {
+  var runs: List<Text> = [""], longest: List<Text> = [""]
+  for _ in 0..longest_run {
+    longest = longest.flat_map(run => alphabet.char_list().map(char => "{run}{char}"))
+    runs.extend(longest)
+  }
+
+  runs
+}
+
+expect Set.of(short_runs("ab")).size == 2.pow(7) - 1
 
 // Writes a script in the editable notation.
 pub fn typed(turns: [Turn]) -> Text {

@@ -1,3 +1,5 @@
+import ./samples { short_runs }
+
 // Shows each speech as its actor and its tokens, with each bracket's column.
 fn outline(text: Str) -> Text {
   source = parse(text) catch refused { return refused.report("in") }
@@ -83,17 +85,6 @@ test "a direction that's left open or isn't last is refused" {
   expect outline("ANA: x\n{line}").starts_with("in:2:1: a direction has to be closed")
 }
 
-// Each number stands for a different run of these characters, shortest first.
-fn short_run(number: Int) -> Text {
-  var run = "", digits = number
-  while digits > 0 {
-    run.add(["(", ")", ":", "x", " "][(digits - 1) % 5])
-    digits = (digits - 1) / 5
-  }
-
-  run
-}
-
 fn is_closed(text: Str) -> Bool {
   var left = text.replace(":", "").replace("x", "").replace(" ", "")
   while left.contains("()") { left = left.replace("()", "") }
@@ -101,8 +92,8 @@ fn is_closed(text: Str) -> Bool {
 }
 
 test "whatever follows an actor's parenthesis, the speech is hers or its direction is refused" {
-  for number in 0..=5 + 25 + 125 + 625 + 3125 + 15625 {
-    rest = "({short_run(number)}: x"
+  for run in short_runs("():x ") {
+    rest = "({run}: x"
     colon = List
       .filled_by(rest.size, at => at)
       .first_where(at => rest[at] == ':' and is_closed(rest[..at]))
