@@ -23,8 +23,8 @@ type Typist {
   lines: List<Text> = [],
   turns: List<Turn> = [],
   places: List<Place> = [],
-  strays: List<Place> = [],  // each "[" that lines up with nothing
-  heading: List<Text> = [],  // the notes that await a speech
+  strays: List<Place> = [],        // each "[" that lines up with nothing
+  pending_notes: List<Text> = [],  // those that await a speech
   has_direction_above: Bool = false,
   turns_in_earlier_loops: Int = 0,
 }
@@ -49,7 +49,7 @@ fn Typist.one_of(edit self, choices: [Str]) -> Text { choices[@rng.below(choices
 
 // No blank line parts the heading from the blocks on either side.
 fn Typist.begin_loop(edit self, number: Int) {
-  @heading.push("# Loop {number}")
+  @pending_notes.push("# Loop {number}")
   @lines.push("# Loop {number}")
   @turns_in_earlier_loops = @turns.size
 }
@@ -101,8 +101,8 @@ fn Typist.begin_line(edit self, actor: Int, is_below_own: Bool) -> Int {
   }
 
   if @rng.below(8) == 0 {
-    @heading.push(notes[@rng.below(notes.size)])
-    @lines.push(@heading[@heading.size - 1])
+    @pending_notes.push(notes[@rng.below(notes.size)])
+    @lines.push(@pending_notes[@pending_notes.size - 1])
   }
 
   // A name may be indented too, though not past the one above.
@@ -122,7 +122,7 @@ fn Typist.begin_line(edit self, actor: Int, is_below_own: Bool) -> Int {
 }
 
 fn Typist.begin_turn(edit self, actor: Int, take direction: Text?) -> Int {
-  @turns.push(Turn { actor, direction, items: [], notes: replace(edit @heading, []) })
+  @turns.push(Turn { actor, direction, items: [], notes: replace(edit @pending_notes, []) })
   @turns.size - 1
 }
 
@@ -176,7 +176,8 @@ test "a page typed by hand keeps its words, notes and overlaps" (first_seed: u16
     script = editable.write(aligned.parse(typist.text("\n")))
     expect editable.write(aligned.parse(typist.text("\r\n"))) == script
     expect speeches_by_actor(script) == speeches_by_actor(typed(typist.turns))
-    expect notes_in(script.lines()) == typist.turns.flat_map(turn => turn.notes) + typist.heading
+    expect notes_in(script.lines())
+      == typist.turns.flat_map(turn => turn.notes) + typist.pending_notes
     check_page(typist.turns, page.write(editable.parse(script), width))
   }
 }

@@ -205,9 +205,9 @@ test "a part has its actor's words, with a true cue above each speech" (seed: u1
       spoken = without_directions(printed).lines().filter(line => line.starts_with(" ")).join(" ")
       expect without_brackets(spoken.replace("·     ", "")) == words_of(turns, actor)
       expect printed.count("\n\n") == turns.count(turn => turn.actor == actor)
-      headings = headings_of(turns, actor)
+      nearest = nearest_notes(turns, actor)
       for speech, paragraph in printed.split_text("\n\n")[1..] {
-        expect paragraph.starts_with(headings[speech].map(note => "{note}\n").join("") + "> ")
+        expect paragraph.starts_with(nearest[speech].map(note => "{note}\n").join("") + "> ")
       }
 
       for line in printed.lines() {
@@ -236,17 +236,17 @@ test "a direction stands before its speech's first words, and changes nothing el
 }
 
 // For each of an actor's speeches, the nearest notes since their last.
-fn headings_of(turns: [Turn], actor: Int) -> List<List<Text>> {
-  var headings = List<List<Text>>(), from = 0
+fn nearest_notes(turns: [Turn], actor: Int) -> List<List<Text>> {
+  var nearest = List<List<Text>>(), from = 0
   for index, turn in turns {
     if turn.actor != actor { continue }
-    headings.push(
+    nearest.push(
       turns[from..index + 1].last_where(each => not each.notes.is_empty())?.notes else []
     )
     from = index + 1
   }
 
-  headings
+  nearest
 }
 
 fn actor_named(text: Str) -> Int {

@@ -69,7 +69,7 @@ pub fn columns(text: Str) -> Int {
 pub fn random_turns(seed: u32) -> List<Turn> {
   var rng = random.new(seed), turns = List<Turn>(), actor = 0
   for _ in 0..2 + rng.below(6) {
-    var items = List<Item>(), heading = List<Text>()
+    var items = List<Item>(), notes_above = List<Text>()
     for _ in 0..1 + rng.below(10) {
       if rng.below(4) == 0 { items.push(:letters(random_mark(edit rng))) }
       if rng.below(8) > 0 {
@@ -83,9 +83,9 @@ pub fn random_turns(seed: u32) -> List<Turn> {
       items.push(:space)
     }
 
-    while rng.below(5) == 0 { heading.push(notes[rng.below(notes.size)]) }
+    while rng.below(5) == 0 { notes_above.push(notes[rng.below(notes.size)]) }
     if rng.below(10) > 0 { actor = (actor + 1 + rng.below(names.size - 1)) % names.size }
-    turns.push(Turn { actor, direction: random_direction(edit rng), items, notes: heading })
+    turns.push(Turn { actor, direction: random_direction(edit rng), items, notes: notes_above })
   }
 
   shared = rng.below(8)
