@@ -3,8 +3,9 @@ import random
 import ./aligned
 import ./blame { check_blame }
 import ./editable
-import ./model { check_page, notes_in, speeches_by_actor }
+import ./model { check_page, notes_in }
 import ./page
+import ./round_trips { speeches_by_actor }
 import ./samples {
   Item, Place, Turn, Width, can_be_performed, columns, names, notes, random_direction, random_mark,
   spread, syllables, typed,

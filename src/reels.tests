@@ -3,9 +3,10 @@
 import random
 import ./aligned
 import ./editable
-import ./model { check_page, notes_in, speeches_by_actor }
+import ./model { check_page, notes_in }
 import ./page
 import ./parts
+import ./round_trips { speeches_by_actor }
 import ./samples {
   Turn, Width, can_be_performed, names, notes, random_turns, spread, typed, word_count,
 }

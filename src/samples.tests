@@ -136,6 +136,29 @@ pub fn short_runs(alphabet: Str) -> List<Text> {
 
 expect Set.of(short_runs("ab")).size == 2.pow(7) - 1
 
+// A speech that's typed as this run. A second actor meets all its brackets.
+fn short_script(run: Str) -> List<Turn> {
+  var own = List<Item>(), other: List<Item> = [:letters("pues"), :space]
+  for point, char in run.char_list() {
+    own.push(match char {
+      ' ' => :space
+      '[' => :opening(point)
+      ']' => :closing(point)
+      else => :letters("{char}")
+    })
+
+    if char is '[' | ']' { other.append([:opening(point), :letters("nunca"), :space]) }
+  }
+
+  [Turn { actor: 0, items: own }, Turn { actor: 1, items: other }]
+}
+
+pub fn each_short_script(check: fn(List<Turn>)) {
+  for run in short_runs("a, []") {
+    if not run.is_blank() { check(short_script(run)) }
+  }
+}
+
 // Writes a script in the editable notation.
 pub fn typed(turns: [Turn]) -> Text {
   var text = ""
