@@ -1,8 +1,8 @@
 # overlap
 
-Keeps overlapping dialogue lined up through translation and changes of page width. It turns vertically aligned brackets into named meeting points that survive editing, rebuilds the aligned script at any width, prints each actor's part with its cues, and counts each actor's loops and words.
+`overlap` is a command for a dubbing studio's scripts. The studio shows that two actors talk over each other by lining up a bracket in one speech with a bracket in another, and editing a single word ruins that. This program turns those brackets into named meeting points that survive editing and translation, and then lines the script up again at any page width. It also prints each actor's part with the words that cue every entrance, and counts each actor's words and loops, which are the stretches that the studio records as one.
 
-Build it with `stet release -o out/overlap`. Each command reads a UTF-8 file, or standard input, and prints to standard output.
+To build it, run `stet release -o out/overlap` in this folder. The examples below then run as shown, in order. Each command reads a UTF-8 file, or standard input, and prints to standard output.
 
 ## From page to page
 
@@ -181,42 +181,21 @@ Each of these can give a wrong result with no warning.
 
 ## What's proved, and what's tested
 
-The proofs and checks all start from the script as the program read it. The reading is only tested, so a misread name, word, bracket or heading would pass them all. The rules that they use are in src/rules.stet.
+The proofs and checks start from the script as the program read it, so a misread name, word, bracket or heading would pass them all. Most are about two rules, which src/rules.stet states: each actor's words keep their order, and two brackets line up just when they mark the same moment.
 
-**Checked on every run.** If one of these checks fails, the program stops with exit code 101 and prints no script.
-- `align` and `parts` work out a position for each word, and then check two rules. Each actor's words go in order, from left to right and then down. Two brackets share a column in one group of lines if they mark the same moment, and otherwise they don't. The check is proved to pass exactly when both rules hold.
-- `align` then proofreads the whole page, compact or not. Each actor's words have to be there in order, under the right name, direction and loop number, with nothing added but notes. The brackets, as printed, have to pass the proved check of their columns. The code that finds the words and measures the columns is only tested.
-- `parts` checks that a speech's entrances divide up the whole speech, and that each cue comes from the speech's own loop.
-- Before any command calls an order impossible, it checks the brackets that it blames. It's proved that no page could keep the two rules for brackets that pass, so a possible order is never called impossible. That every impossible order is refused, and that the message names the right speeches, are only tested.
+**Checked on every run.** If a check fails, the program stops with exit code 101 and prints no script.
+- `align` and `parts` check the two rules on the positions that they work out. That check is proved to pass exactly when both hold.
+- `align` then proofreads its page for each actor's words, name, direction and loop, and for the brackets' columns. Finding those on the page is only tested.
+- `parts` checks that a speech's entrances divide up all of it, and that each cue is from its own loop.
+- Before an order is called impossible, the brackets to blame are checked. It's proved that no page could then keep the two rules.
 
-These checks don't look at:
-- the order of different actors' speeches, where no bracket ties them
-- where a speech begins, or whether it has a gap or is broken off
-- a page's notes and timecodes, an empty loop's heading, the indentation, the width, or whether a blank line is needed
-- the text that `unalign`, `parts` and `loops` print, or which lines `--loop` picks
+**Proved.**
+- Sorting the checked positions into the usual page's lines and blocks loses no word, and keeps both rules.
+- The step that closes up a page's lines for `--compact` changes none but blank ones.
+- The list of an actor's loops has just those in which she has a speech, each once and in order.
+- Shortening the list of brackets to blame leaves an order that's still impossible, with no actor twice.
+- Of the words that are considered for a cue during an overlap, one that ends last is picked.
 
-**Proved outright.**
-- Sorting the checked positions into the usual page's lines and blocks loses no word, and keeps both rules. Printing those lines is left to the proofreading.
-- The step that closes up a page for `--compact` adds, drops, changes or moves no line but a blank one. Which blank lines it leaves, and splitting the page into lines and joining them again, are only tested.
-- The list of an actor's loops has just those in which she has a speech, each once and in the script's order. Counting her words, printing the table, and its agreeing with her printed part are only tested.
-- An impossible order is a circle of meeting points, each due before the next. Cutting that circle down for the message leaves one that's still impossible, and has no actor twice.
-- Of the words that are considered for a cue during an overlap, one that ends last is picked. Which words are considered, where each ends, and so whether the cue is right, are only tested.
+**Everything else is only tested,** on examples and, for most of it, on random scripts against plain models. That includes reading both notations, refusing every impossible order with the right speeches named, and who speaks when where no bracket says. It also includes whether a cue is right, a page's width, gaps, notes and blank lines, the counts of words, and the text that `unalign`, `parts`, `loops` and `--loop` print.
 
-**Only tested,** on examples and on random scripts against plain models. The scripts have combining accents, wide and invisible characters, punctuation, directions, notes and lone brackets.
-- The checks above never fail, so each script is either set or refused.
-- Both notations are read rightly, including random pages with tabs, uneven margins and continued lines.
-- Neither a direction nor a line indented past the name above makes a new actor. That's also tried on every direction of up to six parentheses, colons, letters and spaces.
-- A word keeps its punctuation, wherever the brackets are. That's also tried on every run of up to six letters, marks, spaces and brackets.
-- A page reads back with the same words, directions, notes and overlaps.
-- Each loop keeps its own words and overlaps through `align` and `unalign`, and its share of a part is what it would have as a script by itself, under its heading.
-- `--loop` prints just that loop's share of the page or of the parts.
-- A compact page reads back as the usual page does. It has one blank line above each heading that isn't its first line, and no other that it could do without.
-- A refusal gives the right actors, points, lines and columns.
-- Speeches are heard in the order that they're listed, unless an overlap spans them, and nobody talks over one that meets nobody.
-- Given room, an overlap with no outside speech listed inside it has each speech on one line, but for tangled overlaps.
-- A speech's first words run up to its first bracket, and a scene in which nobody pauses is set as it was played, however its speeches are listed. Where some gap has to stay, only examples test where it goes.
-- No line of a page or a part is too wide, unless it can't be broken.
-- A direction adds itself to its actor's part, and changes nothing else in any part.
-- A part has its actor's words, and the right cue at each entrance. Where a cue is chosen by counting columns, the model accepts either reading of a word that straddles the column.
-- A speech that follows an overlap isn't cued by words that its actor has talked past.
-- Nobody else says a whole word between a cue and its entrance, and an actor who's silent for another's whole word has a cue to go on.
+To run the proofs and the tests, use `stet prove --thorough` and `stet test --thorough --scripts`.
